@@ -1,0 +1,59 @@
+// A piece is a tile, or a group of two pieces. An arrangement is a line of pieces.
+import ./tiles { Tile }
+
+// The ways for two pieces to be grouped with neither one inside the other.
+pub type Pose = on | over | under | beside
+
+pub type Piece = single(Tile) | inside(Piece, Tile) | pair(Piece, Pose, Piece)
+
+pub table Position | word: Str | pose: Pose? {
+  inside           | "IN"      | none
+  on               | "ON"      | :on
+  over             | "OVER"    | :over
+  under            | "UNDER"   | :under
+  beside           | "BESIDE"  | :beside
+}
+
+pub fn Position.label(self) -> Text { @word.lower_ascii() }
+
+pub fn Piece.tile_count(self) -> Int {
+  claim result >= 1
+
+  match self {
+    :single(_) => 1
+    :inside(guest, _) => guest.tile_count() + 1
+    :pair(first, _, second) => first.tile_count() + second.tile_count()
+  }
+}
+
+pub fn tile_count(line: [Piece]) -> Int { line.sum(piece => piece.tile_count()) }
+
+// Puts `subject` in, on, over, under or beside `target`.
+pub fn join(subject: Piece, position: Position, target: Piece) -> Piece {
+  claim result.tile_count() == subject.tile_count() + target.tile_count()
+
+  match position.pose {
+    some(pose) => :pair(subject, pose, target)
+    none => nest(subject, target)
+  }
+}
+
+// Only a tile has an inside, so what's put in a group goes into the group's first tile.
+fn nest(guest: Piece, target: Piece) -> Piece {
+  claim result.tile_count() == guest.tile_count() + target.tile_count()
+
+  match target {
+    :single(host) => :inside(guest, host)
+    :inside(tenant, host) => :inside(nest(guest, tenant), host)
+    :pair(first, pose, second) => :pair(nest(guest, first), pose, second)
+  }
+}
+
+// The two pieces that a group is made of, or none for a lone tile.
+pub fn Piece.halves(self) -> (Piece, Piece)? {
+  match self {
+    :single(_) => none
+    :inside(guest, host) => (guest, Piece.single(host))
+    :pair(first, _, second) => (first, second)
+  }
+}
