@@ -43,7 +43,7 @@ fn nest(guest: Piece, target: Piece) -> Piece {
   claim result.tile_count() == guest.tile_count() + target.tile_count()
 
   match target {
-    :single(host) => :inside(guest, host)
+    :single(host) => :inside(copy guest, host)
     :inside(tenant, host) => :inside(nest(guest, tenant), host)
     :pair(first, pose, second) => :pair(nest(guest, first), pose, second)
   }

@@ -1,0 +1,68 @@
+// The strings of letters that an arrangement spells, before they're split into words.
+import ./pieces { Piece, Pose }
+
+// The rule itself. A tile spells one of its names, and a group spells one piece, a position and
+// the other piece. What's on or over a thing has that thing under it, and beside goes both ways.
+pub spec fn can_spell(piece: Piece, letters: [u8]) -> Bool {
+  match piece {
+    :single(tile) => any name in tile.names() { letters == name }
+    :inside(guest, host) => any a: Text {
+      can_spell(guest, a) and any name in host.names() { letters == a + "IN" + name }
+    }
+    :pair(first, pose, second) => any a: Text, b: Text {
+      can_spell(first, a) and can_spell(second, b) and match pose {
+        :on => letters == a + "ON" + b or letters == b + "UNDER" + a
+        :over => letters == a + "OVER" + b or letters == b + "UNDER" + a
+        :under => letters == a + "UNDER" + b or letters == b + "OVER" + a
+        :beside => letters == a + "BESIDE" + b or letters == b + "BESIDE" + a
+      }
+    }
+  }
+}
+
+// A line spells its pieces from left to right.
+pub spec fn line_can_spell(line: [Piece], letters: [u8]) -> Bool {
+  last = line.last() else return letters.is_empty()
+  any a: Text, b: Text {
+    line_can_spell(line[..line.size - 1], a) and can_spell(last, b) and letters == a + b
+  }
+}
+
+// A pair's position, as it's named from its first piece and from its second.
+table position_words(pose: Pose) -> (Str, Str) {
+  :on     => ("ON", "UNDER")
+  :over   => ("OVER", "UNDER")
+  :under  => ("UNDER", "OVER")
+  :beside => ("BESIDE", "BESIDE")
+}
+
+pub fn piece_spellings(piece: Piece) -> List<Text> {
+  claim every letters: Text { result.has(letters) == can_spell(piece, letters) }
+
+  match piece {
+    :single(tile) => tile.names()
+    :inside(guest, host) => combine(piece_spellings(guest), "IN", host.names())
+    :pair(first, pose, second) => {
+      (firsts, seconds) = (piece_spellings(first), piece_spellings(second))
+      (forward, backward) = position_words(pose)
+      combine(firsts, forward, seconds) + combine(seconds, backward, firsts)
+    }
+  }
+}
+
+pub fn spellings(line: [Piece]) -> List<Text> {
+  claim every letters: Text { result.has(letters) == line_can_spell(line, letters) }
+
+  last = line.last() else return [""]
+  combine(spellings(line[..line.size - 1]), "", piece_spellings(last))
+}
+
+fn combine(starts: [Text], middle: Str, ends: [Text]) -> List<Text> {
+  claim every letters: Text {
+    result.has(letters) == any start in starts {
+      any end in ends { letters == start + middle + end }
+    }
+  }
+
+  starts.flat_map(start => ends.map(end => start + middle + end))
+}
