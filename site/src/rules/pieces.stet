@@ -16,8 +16,21 @@ pub table Position | word: Str | pose: Pose? {
 
 pub fn Position.label(self) -> Text { @word.lower_ascii() }
 
-pub fn Piece.tile_count(self) -> Int {
+// Each letter and each drawing costs one tile, and positions are free.
+pub spec fn cost(piece: Piece) -> Int {
   claim result >= 1
+
+  match piece {
+    :single(_) => 1
+    :inside(guest, _) => cost(guest) + 1
+    :pair(first, _, second) => cost(first) + cost(second)
+  }
+}
+
+pub spec fn line_cost(line: [Piece]) -> Int { line.sum(piece => cost(piece)) }
+
+fn Piece.tile_count(self) -> Int {
+  claim result == cost(self)
 
   match self {
     :single(_) => 1
@@ -26,11 +39,22 @@ pub fn Piece.tile_count(self) -> Int {
   }
 }
 
-pub fn tile_count(line: [Piece]) -> Int { line.sum(piece => piece.tile_count()) }
+pub fn tile_count(line: [Piece]) -> Int {
+  claim result == line_cost(line)
+
+  var count = 0
+  for at, piece in line {
+    invariant count == line_cost(line[..at])
+
+    count += piece.tile_count()
+  }
+
+  count
+}
 
 // Puts `subject` in, on, over, under or beside `target`.
 pub fn join(subject: Piece, position: Position, target: Piece) -> Piece {
-  claim result.tile_count() == subject.tile_count() + target.tile_count()
+  claim cost(result) == cost(subject) + cost(target)
 
   match position.pose {
     some(pose) => :pair(subject, pose, target)
@@ -40,7 +64,7 @@ pub fn join(subject: Piece, position: Position, target: Piece) -> Piece {
 
 // Only a tile has an inside, so what's put in a group goes into the group's first tile.
 fn nest(guest: Piece, target: Piece) -> Piece {
-  claim result.tile_count() == guest.tile_count() + target.tile_count()
+  claim cost(result) == cost(guest) + cost(target)
 
   match target {
     :single(host) => :inside(copy guest, host)
