@@ -1,0 +1,54 @@
+// A message to spell. A Puzzle can't be made without an arrangement that solves it.
+import ./board { Allowance, Board }
+import ./pieces { Piece, line_cost, tile_count }
+import ./reading { Words, is_reading, readings }
+import ./solver { Part }
+import ./vocabulary { is_known }
+
+pub type Puzzle {
+  pub readonly message: Words,
+  pub readonly allowance: Allowance,
+  pub readonly known: List<Piece>,
+  // The known arrangement's tiles and positions, in the message's order, for hints.
+  pub readonly parts: List<Part>,
+}
+  claim is_reading(@known, @message)
+  claim line_cost(@known) <= @allowance
+
+pub type Unspellable = blank | unknown_word(Text) | too_long | too_tangled
+
+// The allowance is what the known arrangement costs, and `spare` tiles more.
+pub fn Puzzle.new(message: [Text], spare: Int = 0) -> Puzzle {
+  claim if succeeds { result.message == message }
+
+  if message.first_where(word => not is_known(word)) is some(word) {
+    fail Unspellable.unknown_word(word)
+  }
+
+  parts = solver.cheapest_parts(message.join("")) else fail Unspellable.blank
+  proposed = solver.arrange(parts)
+  allowance = Allowance.of(tile_count(proposed) + spare) else fail Unspellable.too_long
+  known = Board.of(proposed, allowance) catch _ { fail Unspellable.too_tangled }
+  if not readings(known.line).has(message) { panic("the solver's arrangement says something else") }
+
+  Puzzle { message, allowance, known: known.line, parts }
+}
+
+pub fn Puzzle.text(self) -> Text { @message.join(" ") }
+
+pub fn Puzzle.fewest_tiles(self) -> Int { tile_count(@known) }
+
+// Any of an arrangement's readings can count.
+pub fn Puzzle.is_solved_by(self, line: [Piece]) -> Bool {
+  claim result == (line_cost(line) <= @allowance and is_reading(line, @message))
+
+  tile_count(line) <= @allowance and readings(line).has(@message)
+}
+
+// The words of a message that someone has typed. Apostrophes and closing marks aren't spelled.
+pub fn words_of(typed: Str) -> Words {
+  var text = typed.upper_ascii().replace("'", "").replace("’", "")
+  for mark in [",", ".", "?", "!", "-"] { text = text.replace(mark, " ") }
+
+  text.words().list().map(word => word)
+}
