@@ -1,0 +1,29 @@
+// What Robin makes of the line, and how far it gets toward the message.
+import ./pieces { Piece }
+import ./reading { Words, is_reading, readings }
+import ./spelling { spellings }
+
+// Every reading of the line. If one of them is the message, that's the one to say first.
+pub fn readings_to_show(line: [Piece], message: [Text]) -> List<Words> {
+  claim every words: Words { result.has(words) == is_reading(line, words) }
+
+  readings(line).sorted_by(words => words != message)
+}
+
+// The line's spelling that begins most like the message, to sound out when it makes no words.
+pub fn closest_spelling(line: [Piece], message: [Text]) -> Text {
+  wanted = message.join("")
+  spellings(line).min_by(letters => -common_start(letters, wanted)) else ""
+}
+
+// How many of the message's letters the line spells before it goes astray.
+pub fn letters_spelled(line: [Piece], message: [Text]) -> Int {
+  common_start(closest_spelling(line, message), message.join(""))
+}
+
+fn common_start(a: [u8], b: [u8]) -> Int {
+  var size = 0
+  while size < min(a.size, b.size) and a[size] == b[size] { size += 1 }
+
+  size
+}
