@@ -1,0 +1,77 @@
+// Draws a piece. The size comes from the CSS variable --unit, which is one tile's width.
+import ../rules/notation
+import ../rules/pieces { Piece }
+import ../rules/tiles { Tile }
+import ./drawings { Doodle }
+import ./layout { Shape, host_margin, lay_out, tile_size }
+import ./letters { glyph }
+
+pub view Picture(piece: Piece) {
+  live plan = lay_out(piece)
+
+  <svg
+    class="picture"
+    viewBox="0 0 {@plan.width} {@plan.height}"
+    style.--tiles-wide={@plan.width / tile_size}
+    role="img"
+    aria-label={notation.describe(piece)}
+  >
+    for i, shape in @plan.shapes key i { <ShapeView shape={shape}/> }
+  </svg>
+}
+
+view ShapeView(shape: Shape) {
+  <g transform="translate({shape.x} {shape.y})">
+    match shape.kind {
+      :tile(tile) => <TileFace tile={tile} size={shape.width} is_host={false}/>
+      :host(tile) => <TileFace tile={tile} size={shape.width} is_host={true}/>
+      :outline => <rect
+        class="outline"
+        x="2"
+        y="2"
+        width={shape.width - 4.0}
+        height={shape.height - 4.0}
+        rx="16"
+      />
+      :air => <path
+        class="air"
+        transform="scale({shape.width / tile_size})"
+        d="M30 12v14M50 14v20M70 12v14"
+      />
+      :bench => <path
+        class="bench"
+        transform="scale({shape.width / 100.0} {shape.height / 100.0})"
+        d="M0 0H100V48H92V100H86V48H14V100H8V48H0Z"
+      />
+    }
+  </g>
+}
+
+view TileFace(tile: Tile, size: F64, is_host: Bool) {
+  <g
+    class="tile"
+    class.host={is_host}
+    class.drawn={tile is :drawing(_)}
+    data-tile={tile.label()}
+    transform="scale({size / tile_size})"
+  >
+    <rect class="edge" x="1" y="4" width="98" height="96" rx="13"/>
+    <rect class="face" x="1" y="1" width="98" height="93" rx="13"/>
+    match tile {
+      :letter(letter) => <path
+        class="letter"
+        transform={letter_placement(is_host)}
+        d={glyph(letter).strokes}
+      />
+      :drawing(drawing) => <g class="doodle" transform="translate(3 1) scale(0.94)">
+        <Doodle drawing={drawing}/>
+      </g>
+    }
+  </g>
+}
+
+fn letter_placement(is_host: Bool) -> Text {
+  if not is_host { return "translate(29 24) scale(0.42 0.47)" }
+
+  "translate({host_margin * tile_size} {host_margin * tile_size - 2.0}) scale({1.0 - 2.0 * host_margin})"
+}
