@@ -1,13 +1,14 @@
-import ./art/picture { Picture }
-import ./rules/story
+import ./views/line { Sheet }
+import ./views/tools { Tools }
+import ./views/tray { Tray }
 
 view Page() {
-  <main class="flow light">
+  <main class="light">
     <h1>"A Proposal in Pieces"</h1>
-    for i, scene in story.scenes key i {
-      <section class="row" aria-label={scene.puzzle.text()}>
-        for j, piece in scene.puzzle.known key j { <Picture piece={piece}/> }
-      </section>
-    }
+    <Sheet/>
+    <div class="workbench">
+      <Tools/>
+      <Tray/>
+    </div>
   </main>
 }

@@ -1,0 +1,64 @@
+// The arrangement that's being worked on, with its selection and its history.
+import extra/undo
+import ./rules/board { Board, Refusal, max_tiles }
+import ./rules/moves { Move }
+import ./rules/pieces { Position }
+import ./rules/tiles { Tile }
+
+data Work { board: Board, focus: Int = 0 }
+
+var work = Work { board: Board.empty(max_tiles) }
+var history = undo.History<Work>.new()
+
+// Why the latest move wasn't made.
+pub var refusal: Refusal? = none
+
+pub live line = @work.board.line
+pub live allowance = @work.board.allowance
+pub live tiles_used = @work.board.tiles_used()
+pub live selected = @work.focus
+pub live can_undo = @history.can_undo()
+pub live can_redo = @history.can_redo()
+
+// The grouping buttons work on the piece at this index and the next. Those are the selected piece
+// and the one before it, unless it's the first.
+pub live pair_start: Int? = if @line.size >= 2 { max(@selected - 1, 0) } else { none }
+
+pub fn make(move: Move) {
+  var board = @work.board
+  focus = board.apply(move) catch reason {
+    @refusal = reason
+    return
+  }
+
+  if board != @work.board { @history.record(@work) }
+  @work = Work { board, focus }
+  @refusal = none
+}
+
+// A new tile goes just after the selected piece.
+pub fn add(tile: Tile) {
+  make(:place(:supply(tile), :gap(min(@selected + 1, @line.size))))
+}
+
+pub fn group(position: Position) {
+  start = @pair_start else return
+  make(:place(:line(start), :grouped(position, start + 1)))
+}
+
+pub fn shift_left() { make(:place(:line(@selected), :gap(@selected - 1))) }
+pub fn shift_right() { make(:place(:line(@selected), :gap(@selected + 2))) }
+
+pub fn select(index: Int) {
+  if 0 <= index < @line.size { @work.focus = index }
+}
+
+pub fn step_back() {
+  @history.undo(edit @work)
+  @refusal = none
+}
+
+pub fn step_forward() {
+  @history.redo(edit @work)
+  @refusal = none
+}

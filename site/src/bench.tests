@@ -1,0 +1,69 @@
+import test_tabs { BrowserTab, css, open_tab }
+import ./playing { laid, play, text_of }
+
+with test_tabs
+
+fn open_bench() -> BrowserTab { open_tab("/") }
+
+test "two tiles are grouped, and the W is drawn in the G" {
+  tab = open_bench()
+  play(tab, "W")
+  expect tab.is_disabled("in")
+  play(tab, "G")
+  expect tab.attribute(css(".position[aria-label=over] svg"), "aria-label") == "W over G"
+  play(tab, "in")
+  expect laid(tab) == ["W in G"]
+  expect tab.attribute(css(".piece .host"), "data-tile") == "G"
+  expect tab.attribute(css(".piece .tile:not(.host)"), "data-tile") == "W"
+  expect text_of(tab, "#tiles-left") == "14 of 16 tiles left"
+  expect tab.count(css(".coins .spent")) == 2
+}
+
+test "the buttons work on the selected piece" {
+  tab = open_bench()
+  play(tab, "A B C")
+  tab.click(css("#piece-0"))
+  expect tab.is_disabled("Left") and tab.is_disabled("Ungroup")
+  expect tab.count(css("#piece-0.paired, #piece-1.paired")) == 2
+  play(tab, "bee under")
+  expect laid(tab) == ["A under bee", "B", "C"]
+
+  tab.click("Right")
+  tab.click("Right")
+  expect laid(tab) == ["B", "C", "A under bee"] and tab.is_disabled("Right")
+  tab.click("Ungroup")
+  tab.click("Left")
+  expect laid(tab) == ["B", "C", "bee", "A"]
+  tab.click("Remove")
+  expect laid(tab) == ["B", "C", "A"]
+  expect text_of(tab, "#tiles-left") == "13 of 16 tiles left"
+}
+
+test "clearing can be undone and redone" {
+  tab = open_bench()
+  expect tab.is_disabled("Undo") and tab.is_disabled("Clear") and tab.is_disabled("Remove")
+  play(tab, "S G on")
+  tab.click("Clear")
+  tab.click("Undo")
+  expect laid(tab) == ["S on G"]
+  tab.click("Undo")
+  expect laid(tab) == ["S", "G"]
+  tab.click("Redo")
+  tab.click("Redo")
+  expect laid(tab).is_empty() and tab.is_disabled("Redo")
+}
+
+test "a refused move is explained, and changes nothing" {
+  tab = open_bench()
+  play(tab, "A B in C in D in E in")
+  expect laid(tab) == ["((A in B) in C) in D", "E"]
+  expect text_of(tab, ".refusal") == "A tile inside more than 3 others would be too small to read."
+  tab.click("Undo")
+  expect laid(tab) == ["((A in B) in C) in D"] and text_of(tab, ".refusal") == ""
+}
+
+test "the names under a drawing are the ones that it's read by" {
+  tab = open_bench()
+  expect tab.texts(css("[aria-label='Add ewe'] .names span")) == ["EWE", "YOU"]
+  expect tab.count(css(".stock")) == 42
+}

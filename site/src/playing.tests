@@ -1,0 +1,18 @@
+// What the page tests do and look at.
+import test_tabs { BrowserTab, css }
+
+// Presses a button for each word: a position's, or else a tile's, as in "W G in".
+pub fn play(tab: BrowserTab, steps: Str) {
+  for step in steps.words() {
+    is_position = step is "in" | "on" | "over" | "under" | "beside"
+    tab.click(if is_position { step } else { "Add {step}" })
+  }
+}
+
+// The pieces on the sheet, from left to right.
+pub fn laid(tab: BrowserTab) -> List<Text> {
+  count = tab.count(css(".piece"))
+  List.filled_by(count, i => tab.attribute(css("#piece-{i}"), "aria-label") else "")
+}
+
+pub fn text_of(tab: BrowserTab, selector: Str) -> Text { tab.texts(css(selector)).join(" | ") }
