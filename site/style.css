@@ -9,7 +9,48 @@
   --rose: #d6476b;
   --paper: #fffaf0;
   --unit: 56px;
-  --line-height: 180px;
+  --line-height: clamp(130px, 100dvh - 660px, 260px);
+  --gutter: max(1rem, 50vw - 620px);
 }
 
-.workbench { display: grid; gap: 0.7rem; padding: 0.8rem var(--gutter, 1rem) 1rem; background: #f8edda }
+.page { display: flex; flex-direction: column; min-height: 100dvh; background: #f8edda; color: var(--ink) }
+.page main { display: flex; flex: 1; flex-direction: column }
+
+.masthead { display: flex; flex-wrap: wrap; align-items: center; gap: 0.2rem 1.2rem; padding: 0.45rem var(--gutter); background: var(--paper) }
+.masthead h1 { margin: 0; color: #a52547; font: italic 700 1.45rem var(--font-heading) }
+
+.stage {
+  position: relative;
+  isolation: isolate;
+  display: grid;
+  flex: 1;
+  grid-template: "task perch" auto "meadow meadow" auto / minmax(0, 5fr) minmax(0, 6fr);
+  align-content: space-evenly;
+  gap: 0.8rem 1.5rem;
+  padding: 0.9rem var(--gutter);
+  overflow: clip;
+}
+
+/* The perch has a fixed height, so that the sheet doesn't jump as Robin's answers change. */
+.perch { display: grid; grid-area: perch; grid-template: 200px / minmax(0, 1fr) 205px; align-items: center }
+.meadow { display: grid; grid-area: meadow; grid-template-columns: 160px minmax(0, 1fr); align-items: end; gap: 1rem }
+.workbench { display: grid; gap: 0.7rem; padding: 0.7rem var(--gutter) 0.8rem; border-top: 3px solid #d9bd8e }
+
+@media (width < 900px) {
+  .stage { grid-template: "task" "perch" "meadow" / minmax(0, 1fr); gap: 0.5rem }
+  .perch { grid-template: 170px / minmax(0, 1fr) 160px }
+  .meadow { grid-template-columns: 100px minmax(0, 1fr) }
+}
+
+@media (width < 640px) {
+  :root { --gutter: 0.6rem; --line-height: 104px }
+  .masthead h1 { font-size: 1.15rem }
+  .stage { padding-block: 0.6rem }
+  .perch { grid-template: 150px / minmax(0, 1fr) 96px }
+  .meadow { position: relative; display: block }
+  .meadow .hedgehog { position: absolute; z-index: 1; top: -10px; left: 4px; width: 54px }
+}
+
+@media (prefers-reduced-motion: reduce) {
+  *, ::before, ::after { animation: none !important; transition: none !important }
+}
