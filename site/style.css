@@ -9,15 +9,12 @@
   --rose: #d6476b;
   --paper: #fffaf0;
   --unit: 56px;
-  --line-height: clamp(130px, 100dvh - 660px, 260px);
+  --line-height: clamp(130px, 100dvh - 630px, 260px);
   --gutter: max(1rem, 50vw - 620px);
 }
 
 .page { display: flex; flex-direction: column; min-height: 100dvh; background: #f8edda; color: var(--ink) }
 .page main { display: flex; flex: 1; flex-direction: column }
-
-.masthead { display: flex; flex-wrap: wrap; align-items: center; gap: 0.2rem 1.2rem; padding: 0.45rem var(--gutter); background: var(--paper) }
-.masthead h1 { margin: 0; color: #a52547; font: italic 700 1.45rem var(--font-heading) }
 
 .stage {
   position: relative;
@@ -44,7 +41,6 @@
 
 @media (width < 640px) {
   :root { --gutter: 0.6rem; --line-height: 104px }
-  .masthead h1 { font-size: 1.15rem }
   .stage { padding-block: 0.6rem }
   .perch { grid-template: 150px / minmax(0, 1fr) 96px }
   .meadow { position: relative; display: block }

@@ -1,15 +1,18 @@
 import ./art/characters { Hedgehog, Robin }
 import ./art/scenery { Scenery }
 import ./bench
+import ./game
 import ./rules/speech { speech }
 import ./views/bubble { Bubble }
 import ./views/line { Sheet }
+import ./views/masthead { Masthead }
+import ./views/task { OwnWordsCard, SceneCard }
 import ./views/tools { Tools }
 import ./views/tray { Tray }
 
 view Page() {
   <div class="page light">
-    <header class="masthead"><h1>"A Proposal in Pieces"</h1></header>
+    <Masthead/>
     <main>
       <Stage/>
       <div class="workbench">
@@ -21,10 +24,15 @@ view Page() {
 }
 
 view Stage() {
-  live said = speech(bench.line, [])
+  live said = speech(bench.line, game.message)
 
   <div class="stage">
-    <Scenery hour={:morning}/>
+    <Scenery hour={game.scene?.hour else :morning}/>
+    if game.scene is some(scene) and game.scene_index is some(index) {
+      <SceneCard key={index} scene={scene} index={index}/>
+    } else {
+      <OwnWordsCard/>
+    }
     <div class="perch">
       <Bubble speech={@said}/>
       <Robin mood={@said.mood()}/>

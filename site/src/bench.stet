@@ -1,13 +1,14 @@
 // The arrangement that's being worked on, with its selection and its history.
 import extra/undo
-import ./rules/board { Board, Refusal, max_tiles }
+import ./game
+import ./rules/board { Board, Refusal }
 import ./rules/moves { Move }
 import ./rules/pieces { Position }
 import ./rules/tiles { Tile }
 
-data Work { board: Board, focus: Int = 0 }
+data Work { board: Board, focus: Int }
 
-var work = Work { board: Board.empty(max_tiles) }
+var work = resumed()
 var history = undo.History<Work>.new()
 
 // Why the latest move wasn't made.
@@ -24,6 +25,21 @@ pub live can_redo = @history.can_redo()
 // and the one before it, unless it's the first.
 pub live pair_start: Int? = if @line.size >= 2 { max(@selected - 1, 0) } else { none }
 
+fn resumed() -> Work {
+  board = game.draft()
+  Work { board, focus: max(board.line.size - 1, 0) }
+}
+
+// Opens a scene, or with none, the player's own words.
+pub fn open(scene_index: Int?) {
+  if scene_index == game.scene_index { return }
+
+  game.choose(scene_index)
+  @work = resumed()
+  @history.clear()
+  @refusal = none
+}
+
 pub fn make(move: Move) {
   var board = @work.board
   focus = board.apply(move) catch reason {
@@ -33,7 +49,7 @@ pub fn make(move: Move) {
 
   if board != @work.board { @history.record(@work) }
   @work = Work { board, focus }
-  @refusal = none
+  finish_change()
 }
 
 // A new tile goes just after the selected piece.
@@ -55,10 +71,15 @@ pub fn select(index: Int) {
 
 pub fn step_back() {
   @history.undo(edit @work)
-  @refusal = none
+  finish_change()
 }
 
 pub fn step_forward() {
   @history.redo(edit @work)
+  finish_change()
+}
+
+fn finish_change() {
   @refusal = none
+  game.keep(@line)
 }

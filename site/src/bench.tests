@@ -1,12 +1,10 @@
-import test_tabs { BrowserTab, css, open_tab }
-import ./playing { laid, play, text_of }
+import test_tabs { css }
+import ./playing { laid, open_own_words, play, text_of }
 
 with test_tabs
 
-fn open_bench() -> BrowserTab { open_tab("/") }
-
 test "two tiles are grouped, and the W is drawn in the G" {
-  tab = open_bench()
+  tab = open_own_words()
   play(tab, "W")
   expect tab.is_disabled("in")
   play(tab, "G")
@@ -20,7 +18,7 @@ test "two tiles are grouped, and the W is drawn in the G" {
 }
 
 test "the buttons work on the selected piece" {
-  tab = open_bench()
+  tab = open_own_words()
   play(tab, "A B C")
   tab.click(css("#piece-0"))
   expect tab.is_disabled("Left") and tab.is_disabled("Ungroup")
@@ -40,7 +38,7 @@ test "the buttons work on the selected piece" {
 }
 
 test "clearing can be undone and redone" {
-  tab = open_bench()
+  tab = open_own_words()
   expect tab.is_disabled("Undo") and tab.is_disabled("Clear") and tab.is_disabled("Remove")
   play(tab, "S G on")
   tab.click("Clear")
@@ -54,7 +52,7 @@ test "clearing can be undone and redone" {
 }
 
 test "a refused move is explained, and changes nothing" {
-  tab = open_bench()
+  tab = open_own_words()
   play(tab, "A B in C in D in E in")
   expect laid(tab) == ["((A in B) in C) in D", "E"]
   expect text_of(tab, ".refusal") == "A tile inside more than 3 others would be too small to read."
@@ -63,7 +61,7 @@ test "a refused move is explained, and changes nothing" {
 }
 
 test "the names under a drawing are the ones that it's read by" {
-  tab = open_bench()
+  tab = open_own_words()
   expect tab.texts(css("[aria-label='Add ewe'] .names span")) == ["EWE", "YOU"]
   expect tab.count(css(".stock")) == 42
 }

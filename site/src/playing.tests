@@ -1,5 +1,11 @@
 // What the page tests do and look at.
-import test_tabs { BrowserTab, css }
+import test_tabs { BrowserTab, css, open_tab }
+
+pub fn open_own_words() -> BrowserTab {
+  tab = open_tab("/")
+  tab.click("Own words")
+  tab
+}
 
 // Presses a button for each word: a position's, or else a tile's, as in "W G in".
 pub fn play(tab: BrowserTab, steps: Str) {

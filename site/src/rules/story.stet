@@ -39,8 +39,8 @@ pub const scenes: List<Scene> = [
   },
   Scene {
     hour: :storm,
-    puzzle: puzzle("thunder is near", spare: 1),
-    setting: "Clouds are gathering over the picnic. Warn Robin. If you spend less than you could, you win a golden heart.",
+    puzzle: puzzle("thunder is near", spare: 2),
+    setting: "Clouds are gathering over the picnic. Warn Robin. You have tiles to spare this time, but only the thriftiest arrangement wins a golden heart.",
     answer: "Oh dear. Don't tell the sparrows, but I'm frightened of thunder.",
   },
   Scene {

@@ -6,7 +6,7 @@ const solutions: List<(Text, Int)> = [
   ("(W in G)", 2),
   ("(H on E) Y", 3),
   ("C (L over cup)", 3),
-  ("T (H under I) S N ear", 7),
+  ("T (H under I) S N ear", 8),
   ("S I (T beside M) E", 5),
   ("K E E P ((S in G) in G)", 7),
   ("(S on ear)", 4),

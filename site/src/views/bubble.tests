@@ -1,10 +1,10 @@
-import test_tabs { css, open_tab }
-import ../playing { play, text_of }
+import test_tabs { css }
+import ../playing { open_own_words, play, text_of }
 
 with test_tabs
 
 test "Robin sounds out letters until they make words, and then answers" {
-  tab = open_tab("/")
+  tab = open_own_words()
   expect text_of(tab, ".answer").starts_with("Hello, down there.")
   play(tab, "W E")
   expect text_of(tab, ".reading") == "“WE”"
@@ -20,7 +20,7 @@ test "Robin sounds out letters until they make words, and then answers" {
 }
 
 test "every reading is shown, each with its own answer" {
-  tab = open_tab("/")
+  tab = open_own_words()
   play(tab, "I heart ewe")
   expect text_of(tab, ".reading") == "“I HEART EWE”"
   expect text_of(tab, ".bubble h2") == "I can read it 3 other ways:"

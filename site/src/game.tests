@@ -1,0 +1,103 @@
+import test_tabs { BrowserTab, css, open_tab }
+import ./playing { laid, play, text_of }
+
+with test_tabs
+
+fn prize(tab: BrowserTab, number: Int) -> Text? {
+  tab.attribute(css("[aria-label='Message {number}']"), "data-prize")
+}
+
+test "the first message is spelled, and leads to the second" {
+  tab = open_tab("/")
+  expect text_of(tab, ".verdict") == "Spell 4 letters with 2 tiles."
+  play(tab, "W G")
+  expect tab.texts(css(".spelled")) == ["W"]
+  expect not tab.is_visible("Next message") and prize(tab, 1) == "unsolved"
+
+  play(tab, "in")
+  expect tab.texts(css(".spelled")) == ["W", "I", "N", "G"]
+  expect text_of(tab, ".reading") == "“WING”"
+  expect text_of(tab, ".verdict") == "Said with 2 tiles. That's a golden heart!"
+  expect prize(tab, 1) == "golden"
+
+  tab.click("Next message")
+  expect text_of(tab, ".eyebrow") == "Morning · 2 of 12"
+  expect text_of(tab, "#tiles-left") == "3 of 3 tiles left"
+  expect laid(tab).is_empty() and tab.is_disabled("Undo")
+}
+
+test "a tile beyond the allowance is refused" {
+  tab = open_tab("/")
+  play(tab, "W I N")
+  expect laid(tab) == ["W", "I"]
+  expect text_of(tab, ".refusal").starts_with("You can't afford another tile.")
+  expect text_of(tab, "#tiles-left") == "0 of 2 tiles left"
+}
+
+test "the wrong word gets its own answer, and wins nothing" {
+  tab = open_tab("/")
+  play(tab, "S G in")
+  expect text_of(tab, ".reading") == "“SING”"
+  expect text_of(tab, ".answer") == "“Sing”! Careful. Once I start, I go on until dawn."
+  expect prize(tab, 1) == "unsolved" and not tab.is_visible("Next message")
+}
+
+test "a reading from the bottom up counts too" {
+  tab = open_tab("/")
+  tab.click("Message 3")
+  play(tab, "C cup L under")
+  expect text_of(tab, ".reading") == "“CLOVER TEA”"
+  expect tab.texts(css(".others b")) == ["CLOVER CUP"]
+  expect prize(tab, 3) == "golden"
+}
+
+test "a dearer solution wins a heart, and a cheaper one turns it to gold for good" {
+  tab = open_tab("/")
+  tab.click("Message 7")
+  play(tab, "S O N ear")
+  expect text_of(tab, ".verdict") == "Said with 4 tiles! A golden heart takes 2."
+  expect prize(tab, 7) == "heart"
+  tab.click("Clear")
+  play(tab, "S ear on")
+  expect prize(tab, 7) == "golden"
+  tab.click("Clear")
+  play(tab, "S O N ear")
+  expect prize(tab, 7) == "golden"
+}
+
+test "each scene keeps its own draft, through a reload" {
+  tab = open_tab("/")
+  play(tab, "W G in")
+  tab.click("Message 2")
+  play(tab, "H E on Y")
+  tab.click("Undo")
+  tab.reload()
+  expect laid(tab) == ["H on E"] and text_of(tab, ".eyebrow") == "Morning · 2 of 12"
+  expect prize(tab, 1) == "golden" and prize(tab, 2) == "golden"
+  tab.click("Message 1")
+  expect laid(tab) == ["W in G"]
+}
+
+test "two tabs play different scenes at once, and both wins are kept" {
+  (first, second) = (open_tab("/"), open_tab("/"))
+  second.click("Message 2")
+  play(first, "W G")
+  play(second, "H E on")
+  play(first, "in")
+  play(second, "Y")
+  expect laid(first) == ["W in G"] and laid(second) == ["H on E", "Y"]
+  for tab in [first, second] {
+    expect prize(tab, 1) == "golden" and prize(tab, 2) == "golden"
+  }
+}
+
+test "saved progress that makes no sense doesn't stop the page" {
+  for text in ["nonsense", `{"scene": 99, "drafts": {"MARRY ME UNDER STARS IN SPRING": "(("}}`] {
+    tab = open_tab("/")
+    tab.store(:local, "proposal-in-pieces", text)
+    tab.reload()
+    play(tab, "M")
+    expect laid(tab) == ["M"]
+    tab.close()
+  }
+}
