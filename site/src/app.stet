@@ -2,8 +2,10 @@ import ./art/characters { Hedgehog, Robin }
 import ./art/scenery { Scenery }
 import ./bench
 import ./game
+import ./hand
 import ./rules/speech { speech }
 import ./views/bubble { Bubble }
+import ./views/drag { DragLayer }
 import ./views/line { Sheet }
 import ./views/masthead { Masthead }
 import ./views/task { OwnWordsCard, SceneCard }
@@ -11,7 +13,11 @@ import ./views/tools { Tools }
 import ./views/tray { Tray }
 
 view Page() {
-  <div class="page light">
+  <div
+    class="page light"
+    on.keydown.escape={hand.give_up()}
+    on.touchmove={if hand.held is not none { event.prevent_default() }}
+  >
     <Masthead/>
     <main>
       <Stage/>
@@ -20,6 +26,7 @@ view Page() {
         <Tray/>
       </div>
     </main>
+    <DragLayer/>
   </div>
 }
 

@@ -31,12 +31,15 @@
   padding: 0;
   border-radius: 10px;
   outline-offset: 3px;
-  cursor: pointer;
+  cursor: grab;
+  touch-action: none;
   animation: land 0.18s ease-out;
 }
 
 .piece.paired { outline: 2px dashed #d6476b80 }
 .piece[aria-pressed="true"] { outline: 3px solid var(--rose) }
+.receiving .piece { outline: none }
+.lifted { opacity: 0.3 }
 .piece:focus-visible { box-shadow: 0 0 0 9px #d6476b40 }
 
 @keyframes land {

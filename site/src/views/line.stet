@@ -2,6 +2,7 @@
 import ../art/layout { lay_out, tile_size }
 import ../art/picture { Picture }
 import ../bench
+import ../hand
 import ../rules/board { Refusal, max_nesting }
 import ../rules/notation
 import ../rules/pieces { Piece }
@@ -14,7 +15,12 @@ pub view Sheet() {
   live tiles_wide = @plans.sum(plan => plan.width / tile_size + spacing)
   live tiles_high = (@plans.map(plan => plan.height).max() else tile_size) / tile_size
 
-  <section class="sheet" id="sheet" aria-label="Your arrangement">
+  <section
+    class="sheet"
+    class.receiving={hand.held is not none}
+    id="sheet"
+    aria-label="Your arrangement"
+  >
     <Purse/>
     <div
       class="line"
@@ -25,7 +31,7 @@ pub view Sheet() {
     >
       for index, piece in bench.line key index { <PieceButton index={index} piece={piece}/> }
       if bench.line.is_empty() {
-        <p class="invitation">"Pick a tile from below to lay it here."</p>
+        <p class="invitation">"Click or drag a tile from below to lay it here."</p>
       }
     </div>
     <p class="refusal" role="alert">
@@ -40,10 +46,12 @@ view PieceButton(index: Int, piece: Piece) {
   <button
     class="piece plain"
     class.paired={@is_paired}
+    class.lifted={index == hand.held_index}
     id="piece-{index}"
     aria-label={notation.describe(piece)}
     aria-pressed={index == bench.selected}
     on.click={bench.select(index)}
+    on.pointerdown={hand.press(:line(index), event)}
   >
     <Picture piece={piece}/>
   </button>

@@ -1,6 +1,7 @@
 // The tiles for sale: every letter, and the drawings with their names.
 import ../art/picture { Picture }
 import ../bench
+import ../hand
 import ../rules/tiles { Tile, drawing_tiles, letter_tiles }
 
 pub view Tray() {
@@ -22,6 +23,7 @@ view TrayTile(tile: Tile) {
     aria-label="Add {tile.label()}"
     aria-description={@names}
     on.click={bench.add(tile)}
+    on.pointerdown={hand.press(:supply(tile), event)}
   >
     <Picture piece={:single(tile)}/>
     if tile is :drawing(_) {
