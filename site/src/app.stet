@@ -3,6 +3,7 @@ import ./art/scenery { Scenery }
 import ./bench
 import ./game
 import ./hand
+import ./keys
 import ./rules/speech { speech }
 import ./views/bubble { Bubble }
 import ./views/drag { DragLayer }
@@ -15,7 +16,7 @@ import ./views/tray { Tray }
 view Page() {
   <div
     class="page light"
-    on.keydown.escape={hand.give_up()}
+    on.keydown={keys.press(event)}
     on.touchmove={if hand.held is not none { event.prevent_default() }}
   >
     <Masthead/>

@@ -2,8 +2,11 @@
 import ../bench
 import ../game
 import ../rules/story { scenes }
+import ./help { Help }
 
 pub view Masthead() {
+  var is_helping = false
+
   <header class="masthead">
     <h1>"A Proposal in Pieces"</h1>
     <nav aria-label="Messages">
@@ -31,6 +34,8 @@ pub view Masthead() {
       >
         "Own words"
       </button>
+      <button class="ghost small" on.click={@is_helping = true}>"Help"</button>
     </div>
   </header>
+  if @is_helping { <Help on.close={@is_helping = false}/> }
 }

@@ -1,0 +1,62 @@
+// Playing by the keyboard. A letter lays its tile, and the other keys are listed here.
+import widgets/shortcuts { Command }
+import ./bench
+import ./hand
+import ./rules/pieces { Position }
+import ./rules/tiles
+
+pub type Action =
+  | group(Position)
+  | ungroup
+  | remove
+  | select_left
+  | select_right
+  | shift_left
+  | shift_right
+  | undo
+  | redo
+
+pub const commands: List<Command<Action>> = [
+  Command { id: :group(:inside), label: "In", keys: "1" },
+  Command { id: :group(:on), label: "On", keys: "2" },
+  Command { id: :group(:over), label: "Over", keys: "3" },
+  Command { id: :group(:under), label: "Under", keys: "4" },
+  Command { id: :group(:beside), label: "Beside", keys: "5" },
+  Command { id: :ungroup, label: "Ungroup", keys: "0" },
+  Command { id: :select_left, label: "Select the piece before", keys: "left" },
+  Command { id: :select_right, label: "Select the next piece", keys: "right" },
+  Command { id: :shift_left, label: "Move left", keys: "shift+left" },
+  Command { id: :shift_right, label: "Move right", keys: "shift+right" },
+  Command { id: :remove, label: "Remove", keys: "backspace" },
+  Command { id: :undo, label: "Undo", keys: "mod+z" },
+  Command { id: :redo, label: "Redo", keys: "mod+shift+z" },
+]
+
+var listener = shortcuts.Listener()
+
+pub fn press(event: KeyEvent) {
+  if event.in_text_field { return }
+
+  if event.key == "Escape" {
+    hand.give_up()
+  } else if @listener.press(event, commands) is some(action) {
+    run(action)
+  } else if not (event.ctrl or event.meta or event.alt or event.repeat)
+      and tiles.labeled(event.key.upper_ascii()) is some(tile) {
+    bench.add(tile)
+  }
+}
+
+fn run(action: Action) {
+  match action {
+    :group(position) => bench.group(position)
+    :ungroup => bench.make(:take_apart(bench.selected))
+    :remove => bench.make(:remove(bench.selected))
+    :select_left => bench.select(bench.selected - 1)
+    :select_right => bench.select(bench.selected + 1)
+    :shift_left => bench.shift_left()
+    :shift_right => bench.shift_right()
+    :undo => bench.step_back()
+    :redo => bench.step_forward()
+  }
+}
