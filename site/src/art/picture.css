@@ -8,6 +8,8 @@
   stroke-linejoin: round;
 }
 
+.strip { display: flex; flex-wrap: wrap; align-items: center; justify-content: center; gap: calc(var(--unit) / 3) }
+
 .edge { fill: #b98a52 }
 .face { fill: #f9e2b4; stroke: #b98a52; stroke-width: 2 }
 .letter { fill: none; stroke: var(--ink); stroke-width: 19 }

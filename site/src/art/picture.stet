@@ -20,6 +20,13 @@ pub view Picture(piece: Piece) {
   </svg>
 }
 
+// A whole arrangement, to look at.
+pub view Strip(line: [Piece]) {
+  <div class="strip">
+    for i, piece in line key i { <Picture piece={piece}/> }
+  </div>
+}
+
 view ShapeView(shape: Shape) {
   <g transform="translate({shape.x} {shape.y})">
     match shape.kind {

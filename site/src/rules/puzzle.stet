@@ -38,6 +38,21 @@ pub fn Puzzle.text(self) -> Text { @message.join(" ") }
 
 pub fn Puzzle.fewest_tiles(self) -> Int { tile_count(@known) }
 
+pub type Hint = letter | drawing | position
+
+// What spells each letter of the message in the known arrangement.
+pub fn Puzzle.hints(self) -> List<Hint> {
+  @parts.flat_map(part => {
+    hint = match part.role {
+      :tile(:letter(_)) => Hint.letter
+      :tile(:drawing(_)) => Hint.drawing
+      :position(_) => Hint.position
+    }
+
+    List.filled(part.letters.size, hint)
+  })
+}
+
 // Any of an arrangement's readings can count.
 pub fn Puzzle.is_solved_by(self, line: [Piece]) -> Bool {
   claim result == (line_cost(line) <= @allowance and is_reading(line, @message))
