@@ -4,6 +4,7 @@ import ./game
 import ./rules/board { Board, Refusal }
 import ./rules/moves { Move }
 import ./rules/pieces { Position }
+import ./rules/puzzle { Puzzle }
 import ./rules/tiles { Tile }
 
 data Work { board: Board, focus: Int }
@@ -35,6 +36,16 @@ pub fn open(scene_index: Int?) {
   if scene_index == game.scene_index { return }
 
   game.choose(scene_index)
+  change_sheet()
+}
+
+// Sets the player's own message, or with none, lets them say anything.
+pub fn open_own(puzzle: Puzzle?) {
+  game.choose_own(puzzle)
+  change_sheet()
+}
+
+fn change_sheet() {
   @work = resumed()
   @history.clear()
   @refusal = none

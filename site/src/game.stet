@@ -3,7 +3,7 @@ import storage
 import ./rules/board { Board, max_tiles }
 import ./rules/pieces { Piece }
 import ./rules/progress { Progress }
-import ./rules/puzzle { Puzzle }
+import ./rules/puzzle { Puzzle, words_of }
 import ./rules/story { scenes }
 
 live saved = storage.slot("proposal-in-pieces", Progress {})
@@ -12,10 +12,25 @@ live saved = storage.slot("proposal-in-pieces", Progress {})
 // tabs can be on different scenes.
 pub var scene_index: Int? = @saved.value.scene.map(index => index.clamp(0, scenes.size - 1))
 
+pub var own_puzzle: Puzzle? = puzzle_for(@saved.value.own_message)
+
 pub live scene = @scene_index.map(index => scenes[index])
-pub live puzzle: Puzzle? = @scene?.puzzle
+pub live puzzle: Puzzle? = if @scene is some(scene) { scene.puzzle } else { @own_puzzle }
 pub live message: List<Text> = @puzzle?.message else []
 pub live prizes = scenes.map(each => @saved.value.prize(each.puzzle))
+
+// A player's message may be one of the story's too, and it has a sheet of its own even then.
+live sheet_name = "{if @scene is none { "own" } else { "story" }}:{@message.join(" ")}"
+
+fn puzzle_for(typed: Str) -> Puzzle? {
+  Puzzle(words_of(typed)) catch _ { return none }
+}
+
+pub fn choose_own(chosen: Puzzle?) {
+  text = chosen?.text() else ""
+  @own_puzzle = chosen
+  @saved.change(it => it.own_message = copy text)
+}
 
 pub fn choose(index: Int?) {
   @scene_index = index
@@ -23,13 +38,13 @@ pub fn choose(index: Int?) {
 }
 
 pub fn draft() -> Board {
-  @saved.value.draft(@message.join(" "), @puzzle?.allowance else max_tiles)
+  @saved.value.draft(@sheet_name, @puzzle?.allowance else max_tiles)
 }
 
 pub fn keep(line: [Piece]) {
-  (key, story_puzzle) = (@message.join(" "), @scene?.puzzle)
+  (sheet, story_puzzle) = (@sheet_name, @scene?.puzzle)
   @saved.change(it => {
-    it.keep_draft(key, line)
+    it.keep_draft(sheet, line)
     if story_puzzle is some(solving) { it.keep_if_best(solving, line) }
   })
 }

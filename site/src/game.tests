@@ -92,7 +92,10 @@ test "two tabs play different scenes at once, and both wins are kept" {
 }
 
 test "saved progress that makes no sense doesn't stop the page" {
-  for text in ["nonsense", `{"scene": 99, "drafts": {"MARRY ME UNDER STARS IN SPRING": "(("}}`] {
+  for text in [
+    "nonsense",
+    `{"scene": 99, "drafts": {"story:MARRY ME UNDER STARS IN SPRING": "(("}}`,
+  ] {
     tab = open_tab("/")
     tab.store(:local, "proposal-in-pieces", text)
     tab.reload()

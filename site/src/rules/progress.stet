@@ -9,8 +9,11 @@ import ./puzzle { Puzzle }
 pub data Progress {
   // The scene that was open last, or none for the player's own words.
   scene: Int? = 0,
-  // Both of these are keyed by the message. The draft that has no message is under "".
+  // The message that the player has set, if it isn't empty.
+  own_message: Text = "",
+  // What was last on each sheet.
   drafts: Map<Text, Text> = Map(),
+  // The cheapest solution to each of the story's messages.
   best: Map<Text, Text> = Map(),
 }
 
@@ -33,12 +36,12 @@ pub fn load_board(text: Str, allowance: Allowance) -> Board? {
   Board.of(try notation.parse(text), allowance) catch _ { return none }
 }
 
-pub fn Progress.draft(self, message: Str, allowance: Allowance) -> Board {
-  load_board(@drafts.get(message) else "", allowance) else Board.empty(allowance)
+pub fn Progress.draft(self, sheet: Str, allowance: Allowance) -> Board {
+  load_board(@drafts.get(sheet) else "", allowance) else Board.empty(allowance)
 }
 
-pub fn Progress.keep_draft(edit self, message: Str, line: [Piece]) {
-  @drafts[message] = notation.write(line)
+pub fn Progress.keep_draft(edit self, sheet: Str, line: [Piece]) {
+  @drafts[sheet] = notation.write(line)
 }
 
 // The cheapest solution that the player has found.

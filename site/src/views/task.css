@@ -3,6 +3,7 @@
   grid-area: task;
   align-self: center;
   gap: 0.35rem;
+  outline: none;
   padding: 0.8rem 1.1rem;
   border-radius: 14px;
   background: var(--paper);
@@ -12,6 +13,10 @@
 p { margin: 0 }
 .eyebrow { color: var(--soft-ink); font-size: 0.72rem; font-weight: 700; letter-spacing: 0.08em; text-transform: uppercase }
 .setting { font: 1rem / 1.3 var(--font-heading) }
+
+form { display: flex; flex-direction: row; gap: 0.5rem; margin-top: 0.3rem }
+form input { flex: 1; min-width: 0 }
+.problem { min-height: 1.3em; color: #b3261e; font-size: 0.85rem; font-weight: 600; overflow-wrap: anywhere }
 
 @media (width < 640px) {
   .task { gap: 0.2rem; padding: 0.6rem 0.8rem 0.4rem }
