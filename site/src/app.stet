@@ -1,5 +1,5 @@
 import ./art/characters { Hedgehog, Robin }
-import ./art/scenery { Scenery }
+import ./art/scenery { Celebration, Scenery }
 import ./bench
 import ./game
 import ./hand
@@ -49,5 +49,6 @@ view Stage() {
       <Hedgehog mood={@said.mood()}/>
       <Sheet/>
     </div>
+    if game.puzzle is some(puzzle) and puzzle.is_solved_by(bench.line) { <Celebration/> }
   </div>
 }

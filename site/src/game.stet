@@ -1,5 +1,6 @@
 // Which message the player is working on, and what they've won.
 import storage
+import ./rules/album { Album }
 import ./rules/board { Board, max_tiles }
 import ./rules/pieces { Piece }
 import ./rules/progress { Progress }
@@ -36,6 +37,8 @@ pub fn choose(index: Int?) {
   @scene_index = index
   @saved.change(it => it.scene = index)
 }
+
+pub fn album() -> Album { Album.of(@saved.value) }
 
 pub fn draft() -> Board {
   @saved.value.draft(@sheet_name, @puzzle?.allowance else max_tiles)

@@ -13,3 +13,12 @@
 .near { fill: var(--near) }
 .rain { stroke: #e6f0f7; stroke-width: 2; stroke-linecap: round; opacity: 0.6 }
 .daisy { fill: #f7c531; stroke: #fff; stroke-width: 4; stroke-dasharray: 2.4 1.3; opacity: 0.8 }
+
+.celebration { position: absolute; z-index: 2; inset: 0; pointer-events: none }
+.celebration svg { position: absolute; bottom: 0; fill: #f0648a; opacity: 0; animation: float 2.2s ease-out }
+.celebration svg:nth-child(3n) { fill: #f7c531 }
+
+@keyframes float {
+  15% { opacity: 0.9 }
+  to { bottom: 90%; rotate: 25deg }
+}

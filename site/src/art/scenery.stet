@@ -12,8 +12,8 @@ pub view Scenery(hour: Hour) {
     <rect class="sky" width="1600" height="600"/>
     <ellipse class="glow" cx="800" cy="470" rx="1300" ry="260"/>
     match hour {
-      :morning => <circle fill="#fff1a8" cx="130" cy="130" r="54"/>
-      :sunset => <circle fill="#ffe08a" cx="150" cy="360" r="84"/>
+      :morning => <circle fill="#fff1a8" cx="1530" cy="90" r="60"/>
+      :sunset => <circle fill="#ffe08a" cx="110" cy="390" r="80"/>
       :storm => for i in 0..60 {
         <path class="rain" d="M{scatter(i, 1600)} {scatter(i + 77, 520)}l-7 26"/>
       }
@@ -21,7 +21,7 @@ pub view Scenery(hour: Hour) {
         for i in 0..90 {
           <circle fill="#fff6d6" cx={scatter(i, 1600)} cy={scatter(i + 77, 400)} r={1 + i % 2}/>
         }
-        <path fill="#fff6d6" d="M140 250a46 46 0 1 0 36 66a40 40 0 0 1 -36 -66Z"/>
+        <path fill="#fff6d6" d="M1530 40a46 46 0 1 0 36 66a40 40 0 0 1 -36 -66Z"/>
       }
     }
     for (x, y) in [(20, 300), (760, 90), (1380, 330)] key x {
@@ -37,3 +37,19 @@ pub view Scenery(hour: Hour) {
 
 // A number below `limit` that looks random, and is the same every time.
 fn scatter(seed: Int, limit: Int) -> Int { (seed * seed * 7919 + seed * 104_729) % 10_007 % limit }
+
+// Hearts that float up once, when a message has been said.
+pub view Celebration() {
+  <div class="celebration" aria-hidden="true">
+    for i in 0..22 {
+      <svg
+        viewBox="0 0 32 30"
+        style.left="{scatter(i + 5, 96)}%"
+        style.animation-delay="{scatter(i + 40, 900)}ms"
+        width={18 + scatter(i, 22)}
+      >
+        <path d="M16 28C-6 14 1 1 9 2c3 0 6 2 7 4c1 -2 4 -4 7 -4c8 -1 15 12 -7 26Z"/>
+      </svg>
+    }
+  </div>
+}

@@ -36,6 +36,8 @@ pub fn Puzzle.new(message: [Text], spare: Int = 0) -> Puzzle {
 
 pub fn Puzzle.text(self) -> Text { @message.join(" ") }
 
+pub fn Puzzle.letter_count(self) -> Int { @message.sum(word => word.size) }
+
 pub fn Puzzle.fewest_tiles(self) -> Int { tile_count(@known) }
 
 pub type Hint = letter | drawing | position

@@ -56,7 +56,7 @@ view Message(puzzle: Puzzle, is_hinted: Bool) {
 }
 
 view Verdict(puzzle: Puzzle, prize: Prize, is_hinted: Bool) {
-  live letters = puzzle.message.join("").size.with_noun("letter", "letters")
+  live letters = puzzle.letter_count().with_noun("letter", "letters")
   live used = bench.tiles_used.with_noun("tile", "tiles")
 
   <p class="verdict" data-prize={prize.name} role="status">

@@ -7,8 +7,10 @@ import ../rules/progress { prize_for }
 import ../rules/puzzle { Puzzle, Unspellable, words_of }
 import ../rules/story { Scene, scenes }
 import ./challenge { Challenge }
+import ./keepsake { Keepsake }
 
 pub view SceneCard(scene: Scene, index: Int) {
+  var shows_keepsake = false
   live prize = prize_for(scene.puzzle, bench.line)
 
   <section class="task" aria-label="Your message">
@@ -19,9 +21,14 @@ pub view SceneCard(scene: Scene, index: Int) {
         <button class="primary" on.click={bench.open(index + 1)}>
           "Next message" <Icon name={icons.arrow_right}/>
         </button>
+      } else if @prize is not :unsolved {
+        <button class="primary" on.click={@shows_keepsake = true}>
+          "Ever after" <Icon name={icons.heart}/>
+        </button>
       }
     </Challenge>
   </section>
+  if @shows_keepsake { <Keepsake on.close={@shows_keepsake = false}/> }
 }
 
 pub view OwnWordsCard() {
