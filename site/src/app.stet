@@ -9,6 +9,7 @@ import ./views/bubble { Bubble }
 import ./views/drag { DragLayer }
 import ./views/line { Sheet }
 import ./views/masthead { Masthead }
+import ./views/riddles { ReceivedRiddle }
 import ./views/task { OwnWordsCard, SceneCard }
 import ./views/tools { Tools }
 import ./views/tray { Tray }
@@ -28,6 +29,7 @@ view Page() {
       </div>
     </main>
     <DragLayer/>
+    <ReceivedRiddle/>
   </div>
 }
 

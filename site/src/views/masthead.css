@@ -18,4 +18,5 @@ nav, .extras { display: flex; gap: 2px }
 
 @media (width < 640px) {
   h1 { font-size: 1.1rem }
+  .extras button { padding-inline: 0.35rem }
 }

@@ -3,9 +3,11 @@ import ../bench
 import ../game
 import ../rules/story { scenes }
 import ./help { Help }
+import ./riddles { SendRiddle }
 
 pub view Masthead() {
   var is_helping = false
+  var is_sharing = false
 
   <header class="masthead">
     <h1>"A Proposal in Pieces"</h1>
@@ -34,8 +36,10 @@ pub view Masthead() {
       >
         "Own words"
       </button>
+      <button class="ghost small" on.click={@is_sharing = true}>"Share"</button>
       <button class="ghost small" on.click={@is_helping = true}>"Help"</button>
     </div>
   </header>
+  if @is_sharing { <SendRiddle on.close={@is_sharing = false}/> }
   if @is_helping { <Help on.close={@is_helping = false}/> }
 }

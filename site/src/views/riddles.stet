@@ -1,0 +1,76 @@
+// Sending the arrangement to a friend, and opening one that a friend has sent.
+import browser
+import router
+import ../art/characters { Robin }
+import ../art/picture { Strip }
+import ../bench
+import ../game
+import ../rules/reading { readings }
+import ../rules/riddle { Riddle }
+import ../rules/speech { speech }
+import ./bubble { Bubble }
+import ./panel { Panel }
+
+pub view SendRiddle(on.close) {
+  <Panel title="Send it as a riddle" on.close={on.close()}>
+    if bench.line.is_empty() or readings(bench.line).is_empty() {
+      <p>"Lay out something that Robin can read, and you'll get a link to send."</p>
+    } else {
+      <Strip line={bench.line}/>
+      <p>"Whoever opens this link sees only the tiles, until they ask Robin to read them."</p>
+      <Link code={Riddle { line: bench.line, message: game.message }.code()}/>
+    }
+  </Panel>
+}
+
+view Link(code: Str) {
+  var home = "{window.origin}{window.location.pathname}"
+  var notice = ""
+  live link = "{@home}?riddle={code}"
+
+  action copy_link() {
+    skip if running
+
+    @notice = if await Clipboard.write(@link) {
+      "Copied."
+    } else {
+      "This browser wouldn't copy it. Select the link instead."
+    }
+  }
+
+  <div class="link-row">
+    <input aria-label="Link" readonly value={@link}/>
+    <button class="primary" on.click={copy_link()}>"Copy link"</button>
+  </div>
+  <p role="status">{@notice}</p>
+}
+
+// This draws nothing unless the page's address has a riddle in it.
+pub view ReceivedRiddle() {
+  code = router.query("riddle") else return
+
+  <Panel title="Someone is too shy to say it" on.close={router.replace("?")}>
+    if riddle.decode(code) is some(received) {
+      <Reveal key={code} received={received}/>
+    } else {
+      <p>"This link has lost some of its pieces. Ask whoever sent it to try again."</p>
+    }
+  </Panel>
+}
+
+view Reveal(received: Riddle) {
+  var is_read = false
+
+  <p>"What does this say? Name each thing, and say where it is: a W in a G is WING."</p>
+  <Strip line={received.line}/>
+  if @is_read {
+    said = speech(received.line, received.message)
+    <div class="perch">
+      <Bubble speech={said}/>
+      <Robin mood={said.mood()}/>
+    </div>
+  }
+  <button class="primary" on.click={if @is_read { router.replace("?") } else { @is_read = true }}>
+    if @is_read { "Play the game" } else { "Ask Robin" }
+  </button>
+}

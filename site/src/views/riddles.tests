@@ -1,0 +1,44 @@
+import test_tabs { css, open_tab }
+import ../playing { laid, open_own_words, play, text_of }
+
+with test_tabs
+
+test "a friend opens the link, sees the tiles, and asks Robin" {
+  tab = open_own_words()
+  tab.type("A message of your own", "I love you")
+  tab.click("Make a puzzle")
+  play(tab, "I heart ewe")
+  tab.click("Share")
+  tab.click("Copy link")
+  link = tab.value("Link")
+  expect tab.copied() == link and tab.is_visible("Copied.")
+
+  friend = open_tab("/?{link.cut('?').1 else ""}", browser: "phone")
+  expect friend.count(css("dialog .tile")) == 3 and friend.count(css("dialog .reading")) == 0
+  friend.click("Ask Robin")
+  expect text_of(friend, "dialog .reading") == "“I LOVE YOU”"
+  expect friend.texts(css("dialog .others b")) == ["I HEART EWE", "I HEART YOU", "I LOVE EWE"]
+
+  friend.click("Play the game")
+  friend.reload()
+  expect friend.count(css("dialog")) == 0 and laid(friend).is_empty()
+}
+
+test "a link can't make Robin say what its tiles don't" {
+  forged = Riddle { line: [:single(:drawing(:ring))], message: ["MARRY", "ME"] }
+  tab = open_tab("/?riddle={forged.code()}")
+  tab.click("Ask Robin")
+  expect text_of(tab, "dialog .reading") == "“RING”"
+}
+
+test "there's no link for gibberish, and a broken link is explained" {
+  tab = open_tab("/?riddle=oops")
+  expect tab.has_text(css("dialog"), "This link has lost some of its pieces.")
+  tab.click("Close")
+  for steps in ["", "Q"] {
+    play(tab, steps)
+    tab.click("Share")
+    expect tab.has_text(css("dialog"), "Lay out something") and not tab.is_visible("Copy link")
+    tab.click("Close")
+  }
+}
