@@ -16,9 +16,11 @@ pub var scene_index: Int? = @saved.value.scene.map(index => index.clamp(0, scene
 pub var own_puzzle: Puzzle? = puzzle_for(@saved.value.own_message)
 
 pub live scene = @scene_index.map(index => scenes[index])
-pub live puzzle: Puzzle? = if @scene is some(scene) { scene.puzzle } else { @own_puzzle }
+live story_puzzles = scenes.map(each => each.puzzle())
+live story_puzzle = @scene_index.map(index => @story_puzzles[index])
+pub live puzzle: Puzzle? = if @scene is none { @own_puzzle } else { @story_puzzle }
 pub live message: List<Text> = @puzzle?.message else []
-pub live prizes = scenes.map(each => @saved.value.prize(each.puzzle))
+pub live prizes = @story_puzzles.map(each => @saved.value.prize(each))
 
 // A player's message may be one of the story's too, and it has a sheet of its own even then.
 live sheet_name = "{if @scene is none { "own" } else { "story" }}:{@message.join(" ")}"
@@ -45,9 +47,9 @@ pub fn draft() -> Board {
 }
 
 pub fn keep(line: [Piece]) {
-  (sheet, story_puzzle) = (@sheet_name, @scene?.puzzle)
+  (sheet, for_prize) = (@sheet_name, @story_puzzle)
   @saved.change(it => {
     it.keep_draft(sheet, line)
-    if story_puzzle is some(solving) { it.keep_if_best(solving, line) }
+    if for_prize is some(solving) { it.keep_if_best(solving, line) }
   })
 }

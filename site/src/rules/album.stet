@@ -10,7 +10,7 @@ pub data Album { entries: List<Entry> = [], letters: Int = 0, tiles: Int = 0 }
 pub fn Album.of(progress: Progress) -> Album {
   var album = Album {}
   for scene_index, scene in scenes {
-    puzzle = scene.puzzle
+    puzzle = scene.puzzle()
     line = progress.solution(puzzle) else continue
     album.letters += puzzle.letter_count()
     album.tiles += tile_count(line)

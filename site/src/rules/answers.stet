@@ -9,7 +9,7 @@ pub data Answer { mood: Mood, text: Text }
 
 pub fn answer(words: [Text]) -> Answer {
   phrase = words.join(" ")
-  if story.scenes.first_where(scene => scene.puzzle.message == words) is some(scene) {
+  if story.scenes.first_where(scene => scene.message == phrase) is some(scene) {
     return Answer { mood: :smitten, text: scene.answer }
   }
 

@@ -1,11 +1,14 @@
 // An arrangement that the suitor can afford, and that Robin can read out in full.
 import ./moves { Move, after_move }
 import ./pieces { Piece, line_cost, tile_count }
+import ./reading { count_readings }
 
 pub const max_tiles = 16
 
-// Each fork doubles the number of spellings. This many keeps the list of readings quick to make.
-pub const max_forks = 8
+// Every reading has to be shown, and sixteen tiles could have over a million. Each fork doubles the
+// spellings, and each spelling may split into words in many ways, so both are limited.
+const max_forks = 8
+const max_readings = 500
 
 // A tile any deeper inside others would be too small to see.
 pub const max_nesting = 3
@@ -42,7 +45,10 @@ pub fn Board.apply(edit self, move: Move) -> Int {
 
 // Why a line is too tangled to read or to draw, if it is.
 fn tangle(line: [Piece]) -> Refusal? {
-  if line.sum(forks) > max_forks { return :too_many_readings }
+  if line.sum(forks) > max_forks or count_readings(line) > max_readings {
+    return :too_many_readings
+  }
+
   if line.any(piece => nesting(piece) > max_nesting) { return :too_deep }
 
   none

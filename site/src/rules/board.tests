@@ -20,3 +20,10 @@ test "a tile can be inside three others, but not four" {
   expect Board.of(line("((((A in B) in C) on X) in D)"), 16).tiles_used() == 5
   expect Board.of(line("((((A in B) in C) in D) in E)"), 16) fails Refusal.too_deep
 }
+
+test "an arrangement with too many ways to split its words is refused" {
+  // ANT IN is also AN TIN, so each of these groups has eight readings.
+  ants = "(((ant in ant) in ant) in sun)"
+  expect count_readings(Board.of(line("{ants} {ants}"), 16).line) == 64
+  expect Board.of(line("{ants} {ants} {ants}"), 16) fails Refusal.too_many_readings
+}

@@ -27,8 +27,49 @@ pub fn readings(line: [Piece]) -> List<Words> {
     every earlier in 0..later { result[earlier] != result[later] }
   }
 
-  found = spellings(line).flat_map(letters => splits(letters))
+  // Counting is quick, but `splits` can try thousands of beginnings before it finds no ending.
+  found = spellings(line)
+    .filter(letters => count_splits(letters) > 0)
+    .flat_map(letters => splits(letters))
   Set.of(found).keys().sorted_by(words => words.size)
+}
+
+// Counts stop growing here, which is more readings than any board may have.
+const countless = 1_000_000
+
+// How many readings there are, without listing them.
+pub fn count_readings(line: [Piece]) -> Int {
+  Set.of(spellings(line)).keys().sum(letters => count_splits(letters))
+}
+
+fn count_splits(letters: Str) -> Size {
+  claim every words: Words {
+    if is_split(letters, words) { result > 0 }
+  }
+
+  // counts[at] is for the letters from `at` on.
+  var counts: List<Size> = List.filled(letters.size + 1, 1)
+  for at in reverse 0..letters.size {
+    invariant counts.size == letters.size + 1
+    invariant every later in at + 1..=letters.size {
+      every words: Words {
+        if is_split(letters.bytes[later..], words) { counts[later] > 0 }
+      }
+    }
+
+    var count: Size = 0
+    for size in 1..=min(letters.size - at, max_word_size) {
+      invariant every words: Words {
+        if is_split(letters.bytes[at..], words) and words[0].size < size { count > 0 }
+      }
+
+      if is_known(letters[at..at + size]) { count = min(count + counts[at + size], countless) }
+    }
+
+    counts[at] = count
+  }
+
+  counts[0]
 }
 
 // Every way to cut `letters` into known words.

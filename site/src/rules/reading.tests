@@ -19,3 +19,9 @@ test "there's a reading for each name, each direction and each way to split the 
 test "a reading that can be reached in two ways is listed once" {
   expect read_out("(star beside star)") == ["STAR BESIDE STAR"]
 }
+
+test "readings are counted as they're listed" (picks: [u8; 4]) {
+  choices = ["(ant in knot)", "(heart on ear)", "(star beside star)", "nest", "S", "A", "bee"]
+  given = line(picks.map(pick => choices[Int(pick) % choices.size]).join(" "))
+  expect count_readings(given) == readings(given).size
+}

@@ -10,89 +10,96 @@ pub table Hour | title: Str {
 
 pub data Scene {
   hour: Hour,
-  puzzle: Puzzle,
+  message: Text,
+  // How many more tiles are allowed than the known arrangement takes.
+  spare: Int = 0,
   // What's happening, and what the player needs to know.
   setting: Text,
   // What Robin says on reading the message.
   answer: Text,
 }
 
-// These puzzles are made when the page is built, so one with no solution would stop the build.
 pub const scenes: List<Scene> = [
   Scene {
     hour: :morning,
-    puzzle: puzzle("wing", spare: 0),
+    message: "WING",
     setting: "You've loved Robin all year and never said a word. Begin by admiring something. You can afford two tiles, so put a W in a G.",
     answer: "This old wing? I've had it since I was an egg. Nobody ever notices.",
   },
   Scene {
     hour: :morning,
-    puzzle: puzzle("honey", spare: 0),
+    message: "HONEY",
     setting: "That went well! Now offer a gift. Every position says its own name, and the line is read from left to right.",
     answer: "Is that a present, or are you calling me that? I'll take both.",
   },
   Scene {
     hour: :morning,
-    puzzle: puzzle("clover tea", spare: 0),
+    message: "CLOVER TEA",
     setting: "Honey needs something to go in. A drawing costs one tile, and says any name that's listed under it.",
     answer: "My favorite! How did you know? Oh. You live under my tree.",
   },
   Scene {
     hour: :storm,
-    puzzle: puzzle("thunder is near", spare: 2),
+    message: "THUNDER IS NEAR",
+    spare: 2,
     setting: "Clouds are gathering over the picnic. Warn Robin. You have tiles to spare this time, but only the thriftiest arrangement wins a golden heart.",
     answer: "Oh dear. Don't tell the sparrows, but I'm frightened of thunder.",
   },
   Scene {
     hour: :storm,
-    puzzle: puzzle("sit beside me", spare: 0),
+    message: "SIT BESIDE ME",
     setting: "It's dry under your leaf, and there's just room for two. Robin puts in the spaces, so a group can run from one word into another.",
     answer: "Gladly. Ouch. No, no, it's fine. I'll sit on the less prickly side.",
   },
   Scene {
     hour: :storm,
-    puzzle: puzzle("keep singing", spare: 0),
+    message: "KEEP SINGING",
     setting: "Robin hums to drown out the storm, then stops, embarrassed. A whole group can go inside another tile.",
     answer: "You really like it? Then I shall sing until the sky clears.",
   },
   Scene {
     hour: :sunset,
-    puzzle: puzzle("so near", spare: 2),
+    message: "SO NEAR",
+    spare: 2,
     setting: "The rain has gone, and Robin hasn't. You can hardly think. A position may hide across the space between two words.",
     answer: "And yet not so far, you know. I haven't flown off, have I?",
   },
   Scene {
     hour: :sunset,
-    puzzle: puzzle("dine beside me", spare: 0),
+    message: "DINE BESIDE ME",
     setting: "You've laid a table on a toadstool, and it took nearly all of your savings.",
     answer: "Worms by candlelight? I thought you'd never ask.",
   },
   Scene {
     hour: :sunset,
-    puzzle: puzzle("I want only you", spare: 2),
+    message: "I WANT ONLY YOU",
+    spare: 2,
     setting: "Robin asks what you'd like for dessert. It slips out before you can curl into a ball.",
     answer: "Oh! I was always this red in front, I'll have you know.",
   },
   Scene {
     hour: :night,
-    puzzle: puzzle("your song in my heart", spare: 2),
+    message: "YOUR SONG IN MY HEART",
+    spare: 2,
     setting: "Robin wonders what keeps you warm, all through your long winter sleep.",
     answer: "All those mornings, I thought that I was singing to nobody.",
   },
   Scene {
     hour: :night,
-    puzzle: puzzle("love remains", spare: 1),
+    message: "LOVE REMAINS",
+    spare: 1,
     setting: "“But feathers fade,” says Robin, “and leaves fall. What's left then?” The obvious drawing isn't always the cheapest.",
     answer: "Then I have nothing to be afraid of. Was there something you wanted to ask?",
   },
   Scene {
     hour: :night,
-    puzzle: puzzle("marry me under stars in spring", spare: 2),
+    message: "MARRY ME UNDER STARS IN SPRING",
+    spare: 2,
     setting: "This is it. You turn out every pocket, and take a deep breath.",
     answer: "Yes! Yes, you dear, prickly, thrifty thing. A thousand tiles, yes!",
   },
 ]
 
-fn puzzle(message: Str, spare: Int) -> Puzzle {
-  Puzzle(words_of(message), spare: spare) catch _ { panic("{message} can't be spelled") }
+pub fn Scene.puzzle(self) -> Puzzle {
+  Puzzle(words_of(@message), spare: @spare) catch _ { panic("{@message} can't be spelled") }
 }

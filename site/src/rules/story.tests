@@ -20,7 +20,7 @@ const solutions: List<(Text, Int)> = [
 test "each scene is solved by a handmade arrangement that's as cheap as the known one" {
   expect scenes.size == solutions.size
   for at, (text, allowance) in solutions {
-    given = scenes[at].puzzle
+    given = scenes[at].puzzle()
     expect given.allowance == allowance
     expect given.is_solved_by(line(text))
     expect given.fewest_tiles() == pieces.tile_count(line(text))
@@ -28,5 +28,5 @@ test "each scene is solved by a handmade arrangement that's as cheap as the know
 }
 
 test "no scene can be solved by just spelling it out" {
-  expect scenes.all(scene => scene.puzzle.allowance < scene.puzzle.message.join("").size)
+  expect scenes.all(scene => scene.puzzle().allowance < scene.puzzle().letter_count())
 }

@@ -28,3 +28,11 @@ test "every reading is shown, each with its own answer" {
   expect tab.texts(css(".others li"))[2]
     == "I LOVE YOU I know. The whole hedge knows. I love you too."
 }
+
+test "a long list of readings scrolls to its end" {
+  tab = open_own_words()
+  play(tab, "bee bee bee bee bee bee bee bee")
+  expect text_of(tab, ".bubble h2") == "I can read it 255 other ways:"
+  for _ in 0..3 { tab.scroll_by(css(".others"), 0, 100_000) }
+  expect tab.texts(css(".others b")).last() == "BE BE BE BE BE BE BE BE"
+}

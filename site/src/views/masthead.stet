@@ -17,7 +17,7 @@ pub view Masthead() {
           class="chapter plain"
           data-prize={prize.name}
           aria-label="Message {index + 1}"
-          aria-description="{scenes[index].puzzle.text()}, {prize.label}"
+          aria-description="{scenes[index].message}, {prize.label}"
           aria-current={if index == game.scene_index { "step" }}
           on.click={bench.open(index)}
         >

@@ -11,12 +11,13 @@ import ./keepsake { Keepsake }
 
 pub view SceneCard(scene: Scene, index: Int) {
   var shows_keepsake = false
-  live prize = prize_for(scene.puzzle, bench.line)
+  live puzzle = scene.puzzle()
+  live prize = prize_for(@puzzle, bench.line)
 
   <section class="task" aria-label="Your message">
     <p class="eyebrow">"{scene.hour.title} · {index + 1} of {scenes.size}"</p>
     <p class="setting">{scene.setting}</p>
-    <Challenge puzzle={scene.puzzle} prize={@prize}>
+    <Challenge puzzle={@puzzle} prize={@prize}>
       if @prize is not :unsolved and index + 1 < scenes.size {
         <button class="primary" on.click={bench.open(index + 1)}>
           "Next message" <Icon name={icons.arrow_right}/>
