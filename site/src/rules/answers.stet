@@ -10,7 +10,7 @@ pub data Answer { mood: Mood, text: Text }
 pub fn answer(words: [Text]) -> Answer {
   phrase = words.join(" ")
   if story.scenes.first_where(scene => scene.message == phrase) is some(scene) {
-    return Answer { mood: :smitten, text: scene.answer }
+    return Answer { mood: scene.mood, text: scene.answer }
   }
 
   (mood, text) = phrase_answer(phrase) else topic_answer(words)
@@ -42,6 +42,13 @@ fn phrase_answer(phrase: Str) -> (Mood, Text)? {
     "RING" => (:alarmed, "A ring? Already? We've hardly had breakfast.")
     "WORM" | "WORMS" => (:smitten, "You do know the way to a robin's heart.")
     "STARLING" => (:hurt, "Starling? I'm a robin. Who is this starling?")
+    "CLOVER CUP" => (:amused, "An empty one? It's the thought that counts.")
+    "SON EAR" => (:puzzled, "Whose son? Which ear?")
+    "I WANT ONLY EWE" => (:amused, "Then you'll have to fight the ram.")
+    "YOUR SON GIN MY HEART" | "YOUR SON GIN MY LOVE" =>
+      (:puzzled, "I have no son, and he doesn't drink.")
+    "YOURS ON GIN MY HEART" | "YOURS ON GIN MY LOVE" => (:amused, "And when you're sober?")
+    "MARRY ME UNDER STAR SIN SPRING" => (:amused, "Steady on. One thing at a time.")
     "SO NEAR YOU" | "NEAR YOU" => (:smitten, "Near is just where I like you.")
     else => none
   }

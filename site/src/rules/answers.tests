@@ -10,6 +10,8 @@ test "a pun gets a different answer from the phrase it sounds like" {
 
 test "a story's message gets its answer" {
   expect to("clover tea").text.starts_with("My favorite!")
+  expect to("clover cup").text.starts_with("An empty one?")
+  expect to("thunder is near").mood == :alarmed
 }
 
 test "Robin answers the most striking word" {

@@ -1,4 +1,5 @@
 // The courtship: one day, in twelve messages.
+import ./answers { Mood }
 import ./puzzle { Puzzle, words_of }
 
 pub table Hour | title: Str {
@@ -17,19 +18,20 @@ pub data Scene {
   setting: Text,
   // What Robin says on reading the message.
   answer: Text,
+  mood: Mood = :smitten,
 }
 
 pub const scenes: List<Scene> = [
   Scene {
     hour: :morning,
     message: "WING",
-    setting: "You've loved Robin all year and never said a word. Begin by admiring something. You can afford two tiles, so put a W in a G.",
+    setting: "You've loved Robin all year and never said a word. Begin by admiring something. You can afford two tiles, so lay a W and a G, and put the one in the other.",
     answer: "This old wing? I've had it since I was an egg. Nobody ever notices.",
   },
   Scene {
     hour: :morning,
     message: "HONEY",
-    setting: "That went well! Now offer a gift. Every position says its own name, and the line is read from left to right.",
+    setting: "That went well! Now offer a gift. Every position says its own name, and pieces that stand apart are read from left to right.",
     answer: "Is that a present, or are you calling me that? I'll take both.",
   },
   Scene {
@@ -44,6 +46,7 @@ pub const scenes: List<Scene> = [
     spare: 2,
     setting: "Clouds are gathering over the picnic. Warn Robin. You have tiles to spare this time, but only the thriftiest arrangement wins a golden heart.",
     answer: "Oh dear. Don't tell the sparrows, but I'm frightened of thunder.",
+    mood: :alarmed,
   },
   Scene {
     hour: :storm,
