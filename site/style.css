@@ -9,7 +9,7 @@
   --rose: #d6476b;
   --paper: #fffaf0;
   --unit: 56px;
-  --line-height: clamp(130px, 100dvh - 630px, 260px);
+  --line-height: clamp(130px, 100dvh - 634px, 260px);
   --gutter: max(1rem, 50vw - 620px);
 }
 
@@ -28,21 +28,28 @@
   overflow: clip;
 }
 
-/* The perch has a fixed height, so that the sheet doesn't jump as Robin's answers change. */
-.perch { display: grid; grid-area: perch; grid-template: 200px / minmax(0, 1fr) 205px; align-items: center }
+/* The perch has room for most answers, so that the sheet seldom moves when one changes. */
+.perch { display: grid; grid-area: perch; grid-template: minmax(204px, auto) / minmax(0, 1fr) 205px; align-items: center }
 .meadow { display: grid; grid-area: meadow; grid-template-columns: 160px minmax(0, 1fr); align-items: end; gap: 1rem }
 .workbench { display: grid; gap: 0.7rem; padding: 0.7rem var(--gutter) 0.8rem; border-top: 3px solid #d9bd8e }
 
+@media (height < 740px) {
+  :root { --line-height: 116px }
+  .stage { gap: 0.4rem 1.5rem; padding-block: 0.4rem }
+  .workbench { gap: 0.45rem; padding-block: 0.45rem }
+}
+
 @media (width < 900px) {
+  :root { --line-height: 140px }
   .stage { grid-template: "task" "perch" "meadow" / minmax(0, 1fr); gap: 0.5rem }
-  .perch { grid-template: 170px / minmax(0, 1fr) 160px }
+  .perch { grid-template: minmax(190px, auto) / minmax(0, 1fr) 160px }
   .meadow { grid-template-columns: 100px minmax(0, 1fr) }
 }
 
 @media (width < 640px) {
   :root { --gutter: 0.6rem; --line-height: 104px }
   .stage { padding-block: 0.6rem }
-  .perch { grid-template: 150px / minmax(0, 1fr) 96px }
+  .perch { grid-template: minmax(164px, auto) / minmax(0, 1fr) 96px }
   .meadow { position: relative; display: block }
   .meadow .hedgehog { position: absolute; z-index: 1; top: -10px; left: 4px; width: 54px }
 }

@@ -12,7 +12,7 @@ pub view Scenery(hour: Hour) {
     <rect class="sky" width="1600" height="600"/>
     <ellipse class="glow" cx="800" cy="470" rx="1300" ry="260"/>
     match hour {
-      :morning => <circle fill="#fff1a8" cx="1530" cy="90" r="60"/>
+      :morning => <circle fill="#fff1a8" cx="1500" cy="120" r="60"/>
       :sunset => <circle fill="#ffe08a" cx="110" cy="390" r="80"/>
       :storm => for i in 0..60 {
         <path class="rain" d="M{scatter(i, 1600)} {scatter(i + 77, 520)}l-7 26"/>
@@ -21,7 +21,7 @@ pub view Scenery(hour: Hour) {
         for i in 0..90 {
           <circle fill="#fff6d6" cx={scatter(i, 1600)} cy={scatter(i + 77, 400)} r={1 + i % 2}/>
         }
-        <path fill="#fff6d6" d="M1530 40a46 46 0 1 0 36 66a40 40 0 0 1 -36 -66Z"/>
+        <path fill="#fff6d6" d="M1510 50a32 32 0 1 0 26 46a28 28 0 0 1 -26 -46Z"/>
       }
     }
     for (x, y) in [(20, 300), (760, 90), (1380, 330)] key x {

@@ -25,7 +25,7 @@ pub const scenes: List<Scene> = [
   Scene {
     hour: :morning,
     message: "WING",
-    setting: "You've loved Robin all year and never said a word. Begin by admiring something. You can afford two tiles, so lay a W and a G, and put the one in the other.",
+    setting: "You've loved Robin all year and never said a word. Admire something! You can only afford two tiles, so put a W in a G.",
     answer: "This old wing? I've had it since I was an egg. Nobody ever notices.",
   },
   Scene {

@@ -1,4 +1,4 @@
-.message { display: flex; flex-wrap: wrap; gap: 0 0.45em; margin: 0; font: 700 clamp(1.25rem, 2.2vw, 1.7rem) / 1.3 var(--font-heading); letter-spacing: 0.04em }
+.message { display: flex; flex-wrap: wrap; gap: 0 0.4em; margin: 0; font: 700 clamp(1.25rem, 1.9vw, 1.6rem) / 1.3 var(--font-heading); letter-spacing: 0.02em }
 .word { white-space: nowrap }
 .word span { transition: color 0.3s }
 .spelled { color: var(--rose) }

@@ -36,7 +36,7 @@
   animation: land 0.18s ease-out;
 }
 
-.piece.paired { outline: 2px dashed #d6476b80 }
+.piece.paired { outline: 3px solid #f6c9d3 }
 .piece[aria-pressed="true"] { outline: 3px solid var(--rose) }
 .receiving .piece { outline: none }
 .lifted { opacity: 0.3 }
@@ -53,3 +53,10 @@
 .coins { display: flex; gap: 3px }
 .coins i { width: 12px; height: 12px; border: 1.5px solid #a9762f; border-radius: 3px; background: #f3c26b; transition: 0.2s }
 .coins .spent { border-color: #d9c9ae; background: none }
+
+@media (width < 640px) {
+  .sheet { padding-inline: 0.7rem }
+  .purse { font-size: 0.8rem }
+  .coins { gap: 2px }
+  .coins i { width: 8px; height: 8px; border-radius: 2px }
+}

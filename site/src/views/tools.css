@@ -19,6 +19,7 @@
 .position:hover:enabled { background: #ffeef2 }
 .preview { --unit: calc(50px / var(--extent)); display: grid; flex: none; place-items: center; width: 50px; height: 50px }
 
+.tool :global(svg) { width: 1.15rem; height: 1.15rem }
 .tool { flex: 0 1 4rem; flex-direction: column; gap: 2px; height: auto; min-width: 0; padding: 6px 2px; font-size: 0.75rem }
 
 @media (width < 900px) {

@@ -20,6 +20,11 @@
 .unaffordable .stock { opacity: 0.6 }
 .names { display: grid; font-size: 0.7rem; font-weight: 700; line-height: 1.15; text-align: center }
 
+@media (height < 740px) {
+  .tray { gap: 0.4rem }
+  .drawings { --unit: 44px }
+}
+
 @media (width < 900px) {
   .letters { grid-template-columns: repeat(13, minmax(0, 1fr)) }
   .drawings { grid-template-columns: repeat(8, minmax(0, 1fr)) }
