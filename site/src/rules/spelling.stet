@@ -28,6 +28,12 @@ pub spec fn line_can_spell(line: [Piece], letters: [u8]) -> Bool {
   }
 }
 
+// These two are drawn alike, so it would be unfair if they were read differently.
+pub proof fn over_and_under_agree(top: Piece, bottom: Piece, letters: Text) {
+  claim can_spell(:pair(top, :over, bottom), letters)
+    == can_spell(:pair(bottom, :under, top), letters)
+}
+
 // A pair's position, as it's named from its first piece and from its second.
 table position_words(pose: Pose) -> (Str, Str) {
   :on     => ("ON", "UNDER")

@@ -28,6 +28,7 @@ pub view Help(on.close) {
         "Drag a tile onto another, and drop it on a position. Or lay the two in a row, and press a position's button."
       </li>
       <li>"Pieces that stand apart are read from left to right, and Robin puts in the spaces."</li>
+      <li>"A group can be placed like a tile. What's put in a group goes into its first tile."</li>
       <li>"Whatever is on or over a thing has that thing under it, and beside goes both ways."</li>
       <li>"Robin shows every reading. If any of them is your message, you've said it."</li>
     </ul>
