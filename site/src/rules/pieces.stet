@@ -43,11 +43,7 @@ pub fn tile_count(line: [Piece]) -> Int {
   claim result == line_cost(line)
 
   var count = 0
-  for at, piece in line {
-    invariant count == line_cost(line[..at])
-
-    count += piece.tile_count()
-  }
+  for piece in line { count += piece.tile_count() }
 
   count
 }

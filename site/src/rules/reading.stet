@@ -50,7 +50,6 @@ fn count_splits(letters: Str) -> Size {
   // counts[at] is for the letters from `at` on.
   var counts: List<Size> = List.filled(letters.size + 1, 1)
   for at in reverse 0..letters.size {
-    invariant counts.size == letters.size + 1
     invariant every later in at + 1..=letters.size {
       every words: Words {
         if is_split(letters.bytes[later..], words) { counts[later] > 0 }
