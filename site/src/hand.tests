@@ -78,3 +78,16 @@ test "a finger taps two tiles, and drags one into the other" {
   tab.finger_up()
   expect laid(tab) == ["W in G"]
 }
+
+test "a caret stands in the gap where the tile will land" {
+  tab = open_own_words()
+  play(tab, "A B")
+  wait(1s)
+  (first, second) = (tab.bounding_box(css("#piece-0")), tab.bounding_box(css("#piece-1")))
+  carry(tab, tray_w, 0, 95, 30)
+  expect first.x + first.width < tab.bounding_box(css(".caret")).x < second.x
+  tab.point_at(css("#piece-1"), 200, 30)
+  expect tab.bounding_box(css(".caret")).x > second.x + second.width
+  tab.pointer_up()
+  expect laid(tab) == ["A", "B", "W"]
+}

@@ -1,5 +1,5 @@
 import test_tabs { css, open_tab }
-import ../playing { laid, text_of }
+import ../playing { laid, play, text_of }
 
 with test_tabs
 
@@ -19,4 +19,11 @@ test "a hint marks what's hidden, and then an arrangement is shown" {
 
   tab.click("Message 10")
   expect tab.count(css("[data-hint]")) == 0 and tab.is_visible("Hint")
+}
+
+test "letters light up across words, for as far as they're right" {
+  tab = open_tab("/")
+  tab.click("Message 5")
+  play(tab, "S I T M beside Y")
+  expect tab.texts(css(".spelled")).join("") == "SITBESIDEM"
 }
