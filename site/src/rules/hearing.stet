@@ -1,17 +1,21 @@
 // What Robin makes of the line, and how far it gets toward the message.
 import ./pieces { Piece }
 import ./reading { Words, is_reading, readings }
-import ./spelling { spellings }
+import ./spelling { line_can_spell, spellings }
 
 // Every reading of the line. If one of them is the message, that's the one to say first.
 pub fn readings_to_show(line: [Piece], message: [Text]) -> List<Words> {
   claim every words: Words { result.has(words) == is_reading(line, words) }
+  claim result.all_distinct(words => words)
+  claim if is_reading(line, message) { result.size > 0 and result[0] == message }
 
   readings(line).sorted_by(words => words != message)
 }
 
 // The line's spelling that begins most like the message, to sound out when it makes no words.
 pub fn closest_spelling(line: [Piece], message: [Text]) -> Text {
+  claim line_can_spell(line, result)
+
   wanted = message.join("")
   spellings(line).min_by(letters => -common_start(letters, wanted)) else ""
 }

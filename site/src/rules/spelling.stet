@@ -44,6 +44,7 @@ table position_words(pose: Pose) -> (Str, Str) {
 
 pub fn piece_spellings(piece: Piece) -> List<Text> {
   claim every letters: Text { result.has(letters) == can_spell(piece, letters) }
+  claim result.size > 0
 
   match piece {
     :single(tile) => tile.names()
@@ -58,6 +59,7 @@ pub fn piece_spellings(piece: Piece) -> List<Text> {
 
 pub fn spellings(line: [Piece]) -> List<Text> {
   claim every letters: Text { result.has(letters) == line_can_spell(line, letters) }
+  claim result.size > 0
 
   last = line.last() else return [""]
   combine(spellings(line[..line.size - 1]), "", piece_spellings(last))

@@ -28,18 +28,41 @@ pub type Topic =
 
 pub const max_word_size = 10
 
+type Word = Text where not it.has(' ')
+
 const source: Str = embed "words.txt"
-const topics: Map<Text, Topic> = read_topics(source)
+const topics: Map<Word, Topic> = read_topics(source)
 
 pub const all_words: List<Text> = topics.keys().sorted()
 
 pub fn is_known(word: Str) -> Bool { 1 <= word.size <= max_word_size and topics.has(word) }
 
+// Different words make a different sentence, since no word has a space in it.
+pub proof fn sentences_differ(a: [Text], b: [Text]) {
+  require a.all(word => is_known(word)) and b.all(word => is_known(word))
+  claim (a.join(" ") == b.join(" ")) == (a == b)
+
+  sentence_has_words(a)
+  sentence_has_words(b)
+}
+
+proof fn sentence_has_words(words: [Text]) {
+  require words.all(word => is_known(word))
+  claim words.join(" ").is_empty() == words.is_empty()
+  claim if words.size > 0 { words.join(" ").parts(' ') == words }
+
+  if words.size > 0 {
+    earlier = words[..words.size - 1]
+    sentence_has_words(earlier)
+    parts_join(earlier.join(" "), ' ', words[words.size - 1])
+  }
+}
+
 pub fn topic_of(word: Str) -> Topic { topics.get(word) else :plain }
 
 // This runs when the page is built, so a slip in the list stops the build.
-fn read_topics(text: Str) -> Map<Text, Topic> {
-  var found = Map<Text, Topic>(), topic = Topic.plain
+fn read_topics(text: Str) -> Map<Word, Topic> {
+  var found = Map<Word, Topic>(), topic = Topic.plain
   for line in text.lines() {
     if line.starts_with("#") { continue }
     if line.strip_prefix("[")?.strip_suffix("]") is some(name) {

@@ -1,5 +1,7 @@
 import test_tabs { css }
 import ../playing { open_own_words, play, text_of }
+import ../rules/helpers { line, most_readings }
+import ../rules/reading { readings }
 
 with test_tabs
 
@@ -35,4 +37,21 @@ test "a long list of readings scrolls to its end" {
   expect text_of(tab, ".bubble h2") == "I can read it 255 other ways:"
   for _ in 0..3 { tab.scroll_by(css(".others"), 0, 100_000) }
   expect tab.texts(css(".others b")).last() == "BE BE BE BE BE BE BE BE"
+}
+
+test "scrolling through the longest list shows each of its 500 readings" {
+  set_time_limit(120s)
+  tab = open_own_words()
+  play(tab, "bee moon over A on A can house can over knot")
+  expect text_of(tab, ".bubble h2") == "I can read it 499 other ways:"
+
+  // Only the rows near the visible ones are drawn.
+  var seen = Set.of([text_of(tab, ".reading").replace("“", "").replace("”", "")])
+  for _ in 0..150 {
+    for reading in tab.texts(css(".others b")) { seen.add(reading) }
+    if seen.size >= 500 { break }
+    tab.scroll_by(css(".others"), 0, 250)
+  }
+
+  expect seen.keys() == readings(line(most_readings)).map(words => words.join(" "))
 }
