@@ -1,7 +1,8 @@
 // An arrangement that the suitor can afford, and that Robin can read out in full.
 import ./moves { Move, after_move }
 import ./pieces { Piece, line_cost, tile_count }
-import ./reading { count_readings }
+import ./reading { count_readings, readings }
+import ./spelling { piece_spelling_count, spelling_count, spellings }
 
 pub const max_tiles = 16
 
@@ -16,13 +17,39 @@ pub const max_nesting = 3
 pub type Allowance = Int where 1 <= it <= max_tiles
 pub type Refusal = out_of_tiles | too_many_readings | too_deep | impossible
 
+// The limits as README.md gives them. The numbers are written out again so that a slip in one of
+// the constants above fails a proof.
+pub spec fn may_lay(line: [Piece], allowance: Int) -> Bool {
+  line_cost(line) <= allowance <= 16
+    and spelling_count(line) <= 256
+    and count_readings(line) returns _
+    and count_readings(line) <= 500
+    and line.all(piece => depths(piece).all(depth => depth <= 3))
+}
+
+// For each tile in the piece, how many others it's inside.
+spec fn depths(piece: Piece) -> [Int] {
+  match piece {
+    :single(_) => [0]
+    :inside(guest, _) => depths(guest).map(depth => depth + 1) + [0]
+    :pair(first, _, second) => depths(first) + depths(second)
+  }
+}
+
 pub type Board { pub readonly line: List<Piece>, pub readonly allowance: Allowance }
-  claim line_cost(@line) <= @allowance
+  claim @line.is_empty() or may_lay(@line, @allowance)
+
+// The counts that the limits go by are the sizes of the lists themselves.
+pub proof fn lists_are_short(line: [Piece], allowance: Int) {
+  require may_lay(line, allowance)
+  claim if spellings(line) returns spelled { spelled.size <= 256 }
+  claim if readings(line) returns found { found.size <= 500 }
+}
 
 pub fn Board.empty(allowance: Allowance) -> Board { Board { line: [], allowance } }
 
 pub fn Board.of(line: [Piece], allowance: Allowance) -> Board {
-  claim succeeds == (line_cost(line) <= allowance and tangle(line) is none)
+  claim succeeds == may_lay(line, allowance)
   claim if succeeds { result.line == line and result.allowance == allowance }
 
   if tile_count(line) > allowance { fail Refusal.out_of_tiles }
@@ -36,6 +63,8 @@ pub fn Board.tiles_used(self) -> Int { tile_count(@line) }
 // Returns the index of the piece to select next.
 pub fn Board.apply(edit self, move: Move) -> Int {
   claim if fails { identical(self, old self) } else { after_move(old @line, move)?.line == @line }
+  claim succeeds
+    == (after_move(old @line, move) is some(outcome) and may_lay(outcome.line, @allowance))
   claim @allowance == old @allowance
 
   outcome = after_move(@line, move) else fail Refusal.impossible
@@ -45,7 +74,7 @@ pub fn Board.apply(edit self, move: Move) -> Int {
 
 // Why a line is too tangled to read or to draw, if it is.
 fn tangle(line: [Piece]) -> Refusal? {
-  if line.sum(forks) > max_forks or count_readings(line) > max_readings {
+  if line_forks(line) > max_forks or count_readings(line) > max_readings {
     return :too_many_readings
   }
 
@@ -54,8 +83,23 @@ fn tangle(line: [Piece]) -> Refusal? {
   none
 }
 
+fn line_forks(line: [Piece]) -> Int {
+  claim result >= 0 and spelling_count(line) == 1 << result
+
+  var count = 0
+  for at, piece in line {
+    invariant count >= 0 and spelling_count(line[..at]) == 1 << count
+
+    count += forks(piece)
+  }
+
+  count
+}
+
 // How many things in a piece can be read in two ways.
 fn forks(piece: Piece) -> Int {
+  claim result >= 0 and piece_spelling_count(piece) == 1 << result
+
   match piece {
     :single(tile) => tile.names().size - 1
     :inside(guest, host) => forks(guest) + host.names().size - 1
@@ -65,6 +109,8 @@ fn forks(piece: Piece) -> Int {
 
 // How many tiles the innermost tile is inside.
 fn nesting(piece: Piece) -> Int {
+  claim result >= 0 and depths(piece).has(result) and depths(piece).all(depth => depth <= result)
+
   match piece {
     :single(_) => 0
     :inside(guest, _) => nesting(guest) + 1

@@ -1,5 +1,5 @@
 // A message to spell. A Puzzle can't be made without an arrangement that solves it.
-import ./board { Allowance, Board }
+import ./board { Allowance, Board, may_lay }
 import ./pieces { Piece, line_cost, tile_count }
 import ./reading { Words, is_reading, readings }
 import ./solver { Part }
@@ -13,7 +13,7 @@ pub type Puzzle {
   pub readonly parts: List<Part>,
 }
   claim is_reading(@known, @message)
-  claim line_cost(@known) <= @allowance
+  claim may_lay(@known, @allowance)
 
 pub type Unspellable = blank | unknown_word(Text) | too_long | too_tangled
 

@@ -34,6 +34,24 @@ pub proof fn over_and_under_agree(top: Piece, bottom: Piece, letters: Text) {
     == can_spell(:pair(bottom, :under, top), letters)
 }
 
+// How many spellings there are, counting one twice if there are two ways to reach it.
+pub spec fn piece_spelling_count(piece: Piece) -> Int {
+  claim result > 0
+
+  match piece {
+    :single(tile) => tile.names().size
+    :inside(guest, host) => piece_spelling_count(guest) * host.names().size
+    :pair(first, _, second) => 2 * piece_spelling_count(first) * piece_spelling_count(second)
+  }
+}
+
+pub spec fn spelling_count(line: [Piece]) -> Int {
+  claim result > 0
+
+  last = line.last() else return 1
+  spelling_count(line[..line.size - 1]) * piece_spelling_count(last)
+}
+
 // A pair's position, as it's named from its first piece and from its second.
 table position_words(pose: Pose) -> (Str, Str) {
   :on     => ("ON", "UNDER")
@@ -44,7 +62,7 @@ table position_words(pose: Pose) -> (Str, Str) {
 
 pub fn piece_spellings(piece: Piece) -> List<Text> {
   claim every letters: Text { result.has(letters) == can_spell(piece, letters) }
-  claim result.size > 0
+  claim result.size == piece_spelling_count(piece)
 
   match piece {
     :single(tile) => tile.names()
@@ -59,7 +77,7 @@ pub fn piece_spellings(piece: Piece) -> List<Text> {
 
 pub fn spellings(line: [Piece]) -> List<Text> {
   claim every letters: Text { result.has(letters) == line_can_spell(line, letters) }
-  claim result.size > 0
+  claim result.size == spelling_count(line)
 
   last = line.last() else return [""]
   combine(spellings(line[..line.size - 1]), "", piece_spellings(last))
@@ -71,6 +89,8 @@ fn combine(starts: [Text], middle: Str, ends: [Text]) -> List<Text> {
       any end in ends { letters == start + middle + end }
     }
   }
+
+  claim result.size == starts.size * ends.size
 
   starts.flat_map(start => ends.map(end => start + middle + end))
 }
