@@ -1,5 +1,27 @@
+import ./board { Refusal }
 import ./helpers { line }
+import ./pieces { Position }
+import ./story { scenes }
 import ./vocabulary { all_words }
+
+// Builds a piece in a gap, with the moves that a player has.
+fn build(edit board: Board, piece: Piece, at: Int) fails Refusal {
+  if piece is :single(tile) { _ = board.apply(:place(:supply(tile), :gap(at))) }
+  (first, second) = piece.halves() else return
+  pose = if piece is :pair(_, it, _) { it } else { none }
+  position = Position.all.first_where(each => each.pose == pose) else panic("no such position")
+
+  build(edit board, first, at)
+  build(edit board, second, at + 1)
+  _ = board.apply(:place(:line(at), :grouped(position, at + 1)))
+}
+
+fn laid_from_left(puzzle: Puzzle) -> List<Piece> {
+  var board = Board.empty(puzzle.allowance)
+  for at, piece in puzzle.known { build(edit board, piece, at) }
+
+  board.line
+}
 
 test "any reading counts, but only within the allowance" {
   puzzle = Puzzle(["LOVERS"], spare: 1)
@@ -23,8 +45,36 @@ test "typed text is tidied into words" {
   expect words_of("?").is_empty()
 }
 
-test "every word in the vocabulary makes a puzzle" {
-  for word in all_words { expect Puzzle([word]).message == [word] }
+test "every word in the vocabulary makes a puzzle that can be laid out" {
+  for word in all_words {
+    puzzle = Puzzle([word])
+    expect puzzle.message == [word] and laid_from_left(puzzle) == puzzle.known
+  }
+}
+
+test "each scene's known arrangement can be laid out, a move at a time" {
+  for scene in scenes {
+    expect laid_from_left(scene.puzzle()) == scene.puzzle().known
+  }
+}
+
+test "an arrangement that has too many readings part of the way can be laid in another order" {
+  // This has 385 readings, and 505 before its last tile.
+  puzzle = Puzzle(words_of("teacup can cannot on nests pink in ears"))
+  expect laid_from_left(puzzle) fails Refusal.too_many_readings
+
+  var board = Board.empty(puzzle.allowance)
+  for piece in puzzle.known.reversed() { build(edit board, piece, 0) }
+
+  expect board.line == puzzle.known
+}
+
+test "a message is refused if its arrangement would break any of the limits" {
+  expect Puzzle(words_of("you ".repeat(8))).fewest_tiles() == 8
+  expect Puzzle(words_of("a in a in a in a")).fewest_tiles() == 4
+  expect Puzzle(words_of("a in a in a in a in a")) fails Unspellable.too_tangled
+  expect Puzzle(words_of("ant in ant in ant in sun ".repeat(2))).fewest_tiles() == 8
+  expect Puzzle(words_of("ant in ant in ant in sun ".repeat(3))) fails Unspellable.too_tangled
 }
 
 test "a phrase makes a puzzle unless it's too long" (picks: [u16; 3]) {
@@ -35,4 +85,5 @@ test "a phrase makes a puzzle unless it's too long" (picks: [u16; 3]) {
   }
 
   expect puzzle.is_solved_by(puzzle.known)
+  expect laid_from_left(puzzle) == puzzle.known
 }
