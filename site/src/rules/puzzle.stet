@@ -1,7 +1,8 @@
 // A message to spell. A Puzzle can't be made without an arrangement that solves it.
 import ./board { Allowance, Board, may_lay }
 import ./pieces { Piece, line_cost, tile_count }
-import ./reading { Words, is_reading, readings }
+import ./reading { Words, is_reading, letters_are_joined, readings }
+import ./runs { line_spells_a_run }
 import ./solver { Part }
 import ./vocabulary { is_known }
 
@@ -14,12 +15,18 @@ pub type Puzzle {
 }
   claim is_reading(@known, @message)
   claim may_lay(@known, @allowance)
+  // No arrangement at all says the message with fewer tiles.
+  claim every line: List<Piece> {
+    if is_reading(line, @message) { line_cost(@known) <= line_cost(line) }
+  }
 
 pub type Unspellable = blank | unknown_word(Text) | too_long | too_tangled
 
 // The allowance is what the known arrangement costs, and `spare` tiles more.
 pub fn Puzzle.new(message: [Text], spare: Int = 0) -> Puzzle {
-  claim if succeeds { result.message == message }
+  claim if succeeds {
+    result.message == message and result.allowance == line_cost(result.known) + spare
+  }
 
   if message.first_where(word => not is_known(word)) is some(word) {
     fail Unspellable.unknown_word(word)
@@ -27,6 +34,13 @@ pub fn Puzzle.new(message: [Text], spare: Int = 0) -> Puzzle {
 
   parts = solver.cheapest_parts(message.join("")) else fail Unspellable.blank
   proposed = solver.arrange(parts)
+  prove every line: List<Piece> {
+    if is_reading(line, message) { line_cost(proposed) <= line_cost(line) }
+  } by {
+    letters_are_joined(message)
+    if line.size > 0 { line_spells_a_run(line, message.join("")) }
+  }
+
   allowance = Allowance.of(tile_count(proposed) + spare) else fail Unspellable.too_long
   known = Board.of(proposed, allowance) catch _ { fail Unspellable.too_tangled }
   if not readings(known.line).has(message) { panic("the solver's arrangement says something else") }
@@ -38,7 +52,11 @@ pub fn Puzzle.text(self) -> Text { @message.join(" ") }
 
 pub fn Puzzle.letter_count(self) -> Int { @message.sum(word => word.size) }
 
-pub fn Puzzle.fewest_tiles(self) -> Int { tile_count(@known) }
+pub fn Puzzle.fewest_tiles(self) -> Int {
+  claim result == line_cost(@known)
+
+  tile_count(@known)
+}
 
 pub type Hint = letter | drawing | position
 

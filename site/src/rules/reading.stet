@@ -11,6 +11,8 @@ spec fn letters_of(words: [Text]) -> [u8] {
   first + letters_of(words[1..])
 }
 
+pub proof fn letters_are_joined(words: [Text]) { claim letters_of(words) == words.join("") }
+
 pub spec fn is_split(letters: [u8], words: [Text]) -> Bool {
   words.all(word => is_known(word)) and letters_of(words) == letters
 }

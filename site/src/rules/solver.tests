@@ -1,4 +1,5 @@
 import ./board { Board }
+import ./helpers { line }
 import ./notation
 import ./pieces { tile_count }
 import ./spelling { spellings }
@@ -28,12 +29,67 @@ test "only capital letters can be spelled" {
   expect solve("É") is none
 }
 
+// The solver spells whatever `given` does, with no more tiles.
+fn expect_no_dearer(given: [Piece], letters: Str) {
+  found = arrange(cheapest_parts(letters) else panic("nothing was found"))
+  expect tile_count(found) <= tile_count(given)
+  expect spellings(found).has(letters)
+}
+
 test "no arrangement beats the solver, whose answer spells the same" (first: Piece, second: Piece) {
   given = Board.of([first, second], 16) catch _ { return }
   all = spellings(given.line)
   for letters in [all[0], all[all.size / 2], all[all.size - 1]] {
-    found = arrange(cheapest_parts(letters) else panic("nothing was found"))
-    expect tile_count(found) <= given.tiles_used()
-    expect spellings(found).has(letters)
+    expect_no_dearer(given.line, letters)
   }
+}
+
+// These make positions and drawings by accident, as R I N G and (R in G) both spell RING.
+const overlapping: List<Tile> = line("I N O R G T E S L ant ear heart can knot bee").map(piece => {
+  :single(tile) = piece else panic("this isn't a tile")
+  tile
+})
+
+// Each step lays a tile, and then groups the last two pieces once for each of its positions.
+test "no line of up to sixteen tiles beats the solver" (steps: [(u8, Position?, Position?); 16]) {
+  var given = List<Piece>()
+  for (pick, inner, outer) in steps {
+    var next = given + [Piece.single(overlapping[Int(pick) % overlapping.size])]
+    for grouping in [inner, outer] {
+      position = grouping else continue
+      [.., subject, target] = next else continue
+      next = next[..next.size - 2] + [join(subject, position, target)]
+    }
+
+    given = (Board.of(next, 16) catch _ { continue }).line
+    all = spellings(given)
+    expect_no_dearer(given, all[Int(pick) % all.size])
+  }
+}
+
+test "no arrangement of three overlapping tiles beats the solver" {
+  set_time_limit(120s)
+  singles = overlapping[..6].map(tile => Piece.single(tile)) + line("ant heart")
+  for a in singles {
+    for b in singles {
+      for c in singles {
+        for given in groupings(a, b, c) {
+          for letters in spellings(given) { expect_no_dearer(given, letters) }
+        }
+      }
+    }
+  }
+}
+
+fn groupings(a: Piece, b: Piece, c: Piece) -> List<List<Piece>> {
+  var lines: List<List<Piece>> = [[a, b, c]]
+  for inner in Position.all {
+    (left, right) = (join(a, inner, b), join(b, inner, c))
+    lines.append([[left, c], [a, right]])
+    for outer in Position.all {
+      lines.append([[join(left, outer, c)], [join(a, outer, right)]])
+    }
+  }
+
+  lines
 }
