@@ -51,6 +51,8 @@ pub fn tile_count(line: [Piece]) -> Int {
 // Puts `subject` in, on, over, under or beside `target`.
 pub fn join(subject: Piece, position: Position, target: Piece) -> Piece {
   claim cost(result) == cost(subject) + cost(target)
+  claim if position.pose is some(pose) { result == :pair(subject, pose, target) }
+  claim if position is :inside and target is :single(host) { result == :inside(subject, host) }
 
   match position.pose {
     some(pose) => :pair(subject, pose, target)
@@ -61,6 +63,7 @@ pub fn join(subject: Piece, position: Position, target: Piece) -> Piece {
 // Only a tile has an inside, so what's put in a group goes into the group's first tile.
 fn nest(guest: Piece, target: Piece) -> Piece {
   claim cost(result) == cost(guest) + cost(target)
+  claim if target is :single(host) { result == :inside(guest, host) }
 
   match target {
     :single(host) => :inside(copy guest, host)
