@@ -1,7 +1,7 @@
 // The arrangement that's being worked on, with its selection and its history.
 import extra/undo
 import ./game
-import ./rules/board { Board, Refusal }
+import ./rules/board { Board, Refusal, max_tiles }
 import ./rules/moves { Move }
 import ./rules/pieces { Position }
 import ./rules/puzzle { Puzzle }
@@ -21,6 +21,9 @@ pub live tiles_used = @work.board.tiles_used()
 pub live selected = @work.focus
 pub live can_undo = @history.can_undo()
 pub live can_redo = @history.can_redo()
+
+// Board proves that it stays within its own allowance. This says that it's the open message's.
+tested claim @allowance == (game.puzzle?.allowance else max_tiles)
 
 // The grouping buttons work on the piece at this index and the next. Those are the selected piece
 // and the one before it, unless it's the first.
@@ -92,5 +95,5 @@ pub fn step_forward() {
 
 fn finish_change() {
   @refusal = none
-  game.keep(@line)
+  game.keep(@work.board)
 }

@@ -2,12 +2,11 @@
 import storage
 import ./rules/album { Album }
 import ./rules/board { Board, max_tiles }
-import ./rules/pieces { Piece }
 import ./rules/progress { Progress }
 import ./rules/puzzle { Puzzle, words_of }
 import ./rules/story { scenes }
 
-live saved = storage.slot("proposal-in-pieces", Progress {})
+live saved = storage.slot("proposal-in-pieces", Progress())
 
 // The open scene, or none for the player's own words. It doesn't follow what's saved, so that two
 // tabs can be on different scenes.
@@ -46,10 +45,10 @@ pub fn draft() -> Board {
   @saved.value.draft(@sheet_name, @puzzle?.allowance else max_tiles)
 }
 
-pub fn keep(line: [Piece]) {
+pub fn keep(board: Board) {
   (sheet, for_prize) = (@sheet_name, @story_puzzle)
   @saved.change(it => {
-    it.keep_draft(sheet, line)
-    if for_prize is some(solving) { it.keep_if_best(solving, line) }
+    it.keep_draft(sheet, board.line)
+    if for_prize is some(solving) { it.keep_if_best(solving, board) }
   })
 }

@@ -91,6 +91,31 @@ test "two tabs play different scenes at once, and both wins are kept" {
   }
 }
 
+test "a dearer solution in another tab doesn't take a golden heart away" {
+  (first, second) = (open_tab("/"), open_tab("/"))
+  for tab in [first, second] { tab.click("Message 7") }
+  play(first, "S ear")
+  play(second, "S O N")
+  play(first, "on")
+  play(second, "ear")
+  expect text_of(second, ".verdict") == "Said with 4 tiles! A golden heart takes 2."
+  for tab in [first, second] {
+    tab.reload()
+    expect prize(tab, 7) == "golden"
+  }
+}
+
+test "a heart that's written into the saved text has to be a solution" {
+  tab = open_tab("/")
+  tab.store(
+    :local,
+    "proposal-in-pieces",
+    `{"best": {"WING": "W I N G", "HONEY": "(W in G)", "SO NEAR": "S O N ear"}}`,
+  )
+  tab.reload()
+  expect [1, 2, 7].map(number => prize(tab, number) else "") == ["unsolved", "unsolved", "heart"]
+}
+
 test "saved progress that makes no sense doesn't stop the page" {
   for text in [
     "nonsense",

@@ -1,23 +1,33 @@
 // What's kept between visits. Arrangements are kept as text, and are checked again when they're
 // read, so nothing that's saved can break a rule or win a heart that it hasn't earned.
 import json { Json }
-import ./board { Allowance, Board }
-import ./notation
-import ./pieces { Piece, tile_count }
+import ./board { Allowance, Board, may_lay }
+import ./notation { line_text }
+import ./pieces { Piece, line_cost, tile_count }
 import ./puzzle { Puzzle }
+import ./reading { is_reading }
+import ./vocabulary { sentences_differ }
 
-pub data Progress {
+pub type Progress {
   // The scene that was open last, or none for the player's own words.
-  scene: Int? = 0,
+  pub scene: Int? = 0,
   // The message that the player has set, if it isn't empty.
-  own_message: Text = "",
+  pub own_message: Text = "",
   // What was last on each sheet.
   drafts: Map<Text, Text> = Map(),
   // The cheapest solution to each of the story's messages.
   best: Map<Text, Text> = Map(),
 }
+  // No other module can write `best`, and only one method here does.
+  claim every method except [keep_if_best] { identical(@best, old @best) }
 
-Progress is Json
+pub Progress is Json
+
+pub fn Progress.new() -> Progress {
+  claim result.best.is_empty()
+
+  Progress {}
+}
 
 pub table Prize | label: Str {
   unsolved      | "not solved yet"
@@ -25,7 +35,21 @@ pub table Prize | label: Str {
   golden        | "solved with the fewest tiles"
 }
 
+pub spec fn solves(line: [Piece], puzzle: Puzzle) -> Bool {
+  is_reading(line, puzzle.message) and line_cost(line) <= puzzle.allowance
+}
+
+// No arrangement says the message with fewer tiles than this one has.
+pub spec fn is_unbeaten(line: [Piece], puzzle: Puzzle) -> Bool {
+  every other: List<Piece> {
+    if is_reading(other, puzzle.message) { line_cost(line) <= line_cost(other) }
+  }
+}
+
 pub fn prize_for(puzzle: Puzzle, line: [Piece]) -> Prize {
+  claim (result is not :unsolved) == solves(line, puzzle)
+  claim (result is :golden) == (solves(line, puzzle) and is_unbeaten(line, puzzle))
+
   if not puzzle.is_solved_by(line) { return :unsolved }
 
   if tile_count(line) <= puzzle.fewest_tiles() { :golden } else { :heart }
@@ -33,30 +57,79 @@ pub fn prize_for(puzzle: Puzzle, line: [Piece]) -> Prize {
 
 // The board that some text describes, if it's one that a player could have made.
 pub fn load_board(text: Str, allowance: Allowance) -> Board? {
+  claim if result is some(board) { board.allowance == allowance }
+  claim every line: List<Piece> {
+    if text == line_text(line) and may_lay(line, allowance) { result?.line == line }
+  }
+
   Board.of(try notation.parse(text), allowance) catch _ { return none }
 }
 
 pub fn Progress.draft(self, sheet: Str, allowance: Allowance) -> Board {
+  claim result.allowance == allowance
+  claim every line: List<Piece> {
+    if @drafts.get(sheet) is some(text) and text == line_text(line) and may_lay(line, allowance) {
+      result.line == line
+    }
+  }
+
   load_board(@drafts.get(sheet) else "", allowance) else Board.empty(allowance)
 }
 
 pub fn Progress.keep_draft(edit self, sheet: Str, line: [Piece]) {
+  claim @drafts.get(sheet) is some(text) and text == line_text(line)
+  claim every other: Text {
+    other == sheet or @drafts.get(other) == (old @drafts).get(other)
+  }
+
   @drafts[sheet] = notation.write(line)
 }
 
 // The cheapest solution that the player has found.
 pub fn Progress.solution(self, puzzle: Puzzle) -> List<Piece>? {
+  // Whatever text has been saved, only a solution comes out.
+  claim if result is some(line) { solves(line, puzzle) and @best.has(puzzle.text()) }
+
   board = try load_board(try @best.get(puzzle.text()), puzzle.allowance)
   if puzzle.is_solved_by(board.line) { board.line } else { none }
 }
 
 pub fn Progress.prize(self, puzzle: Puzzle) -> Prize {
+  claim (result is not :unsolved) == (@solution(puzzle) is not none)
+  claim (result is :golden) == (@solution(puzzle) is some(line) and is_unbeaten(line, puzzle))
+
   prize_for(puzzle, @solution(puzzle) else return :unsolved)
 }
 
-pub fn Progress.keep_if_best(edit self, puzzle: Puzzle, line: [Piece]) {
-  if not puzzle.is_solved_by(line) { return }
-  if @solution(puzzle) is some(earlier) and tile_count(earlier) < tile_count(line) { return }
+spec fn is_as_cheap(kept: List<Piece>?, line: [Piece]) -> Bool {
+  kept is some(solution) and line_cost(solution) <= line_cost(line)
+}
 
-  @best[puzzle.text()] = notation.write(line)
+pub fn Progress.keep_if_best(edit self, puzzle: Puzzle, board: Board) {
+  claim if not solves(board.line, puzzle) { identical(self, old self) }
+  claim identical(self, Progress { ..old self, best: @best })
+
+  // The other messages keep what they had.
+  claim every other: Puzzle {
+    if other.message != puzzle.message { @best.get(other.text()) == (old @best).get(other.text()) }
+  } by {
+    sentences_differ(other.message, puzzle.message)
+  }
+
+  // A solution is never passed over for a dearer one, and nor is the best so far.
+  claim if @solution(puzzle) returns kept {
+    if solves(board.line, puzzle) { is_as_cheap(kept, board.line) }
+  }
+
+  claim if @solution(puzzle) returns kept {
+    if (old self).solution(puzzle) is some(earlier) { is_as_cheap(kept, earlier) }
+  }
+
+  // What's kept is one of those two, so no heart is better than the player has earned.
+  claim if @solution(puzzle) returns some(kept) { kept == board.line or identical(self, old self) }
+
+  if not puzzle.is_solved_by(board.line) { return }
+  if @solution(puzzle) is some(earlier) and tile_count(earlier) < board.tiles_used() { return }
+
+  @best[puzzle.text()] = notation.write(board.line)
 }
