@@ -60,8 +60,35 @@ test "a refused move is explained, and changes nothing" {
   expect laid(tab) == ["((A in B) in C) in D"] and text_of(tab, ".refusal") == ""
 }
 
+// Each drawing, and the names that are listed under it.
+const listed_names: List<(Text, Text)> = [
+  ("bee", "BEE BE"),
+  ("ewe", "EWE YOU"),
+  ("heart", "HEART LOVE"),
+  ("ring", "RING"),
+  ("ear", "EAR"),
+  ("hat", "HAT"),
+  ("ant", "ANT"),
+  ("nest", "NEST"),
+  ("cup", "CUP TEA"),
+  ("can", "CAN TIN"),
+  ("knot", "KNOT NOT"),
+  ("four", "FOUR FOR"),
+  ("sun", "SUN"),
+  ("moon", "MOON"),
+  ("star", "STAR"),
+  ("house", "HOUSE HOME"),
+]
+
 test "the names under a drawing are the ones that it's read by" {
+  set_time_limit(120s)
   tab = open_own_words()
-  expect tab.texts(css("[aria-label='Add ewe'] .names span")) == ["EWE", "YOU"]
-  expect tab.count(css(".stock")) == 42
+  expect tab.count(css(".stock")) == 42 and tab.count(css(".drawings .stock")) == listed_names.size
+  for (drawing, names) in listed_names {
+    expect tab.texts(css("[aria-label='Add {drawing}'] .names span")).join(" ") == names
+    play(tab, drawing)
+    said = tab.texts(css(".reading, .others b")).join(" ")
+    expect said.replace("“", "").replace("”", "") == names
+    tab.click("Clear")
+  }
 }
