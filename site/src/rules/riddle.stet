@@ -1,6 +1,6 @@
 // An arrangement that's sent to a friend in a link.
 import codec
-import ./board { max_tiles }
+import ./board { max_tiles, may_lay }
 import ./notation
 import ./pieces { Piece }
 import ./progress { load_board }
@@ -16,6 +16,9 @@ pub fn Riddle.code(self) -> Text {
 }
 
 pub fn decode(code: Str) -> Riddle? {
+  // Whatever the link says, its readings are few enough to be shown.
+  claim if result is some(riddle) { may_lay(riddle.line, 16) }
+
   bytes = try codec.from_base64_exact(code, codec.base64_url_safe)
   (arrangement, message) = (try bytes.utf8()).cut(':')
   board = try load_board(arrangement, max_tiles)

@@ -23,6 +23,8 @@ test "a typed message becomes a puzzle, which outlasts a reload" {
 
   tab.click("New message")
   expect laid(tab) == ["Q"] and text_of(tab, "#tiles-left") == "15 of 16 tiles left"
+  tab.reload()
+  expect laid(tab) == ["Q"] and tab.is_visible("Make a puzzle")
 }
 
 test "a message that can't be a puzzle is explained, and typing lays no tiles" {
