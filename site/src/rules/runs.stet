@@ -31,6 +31,34 @@ pub spec fn is_run(letters: [u8], tiles: Int) -> Bool {
   }
 }
 
+// After a name, `tiles` more tiles can spell what's left.
+pub spec fn can_finish(left: [u8], tiles: Int) -> Bool {
+  if tiles == 0 { return left.is_empty() }
+  any next in 0..=left.size { is_joint(left[..next]) and is_run(left[next..], tiles) }
+}
+
+pub proof fn run_starts_with_a_name(letters: [u8], tiles: Int) {
+  require is_run(letters, tiles)
+  claim any end in 0..=letters.size {
+    is_name(letters[..end]) and can_finish(letters[end..], tiles - 1)
+  }
+
+  if tiles == 1 {
+    prove is_name(letters[..letters.size]) and can_finish(letters[letters.size..], 0)
+  } else {
+    prove every end in 0..=letters.size {
+      every next in end..=letters.size {
+        if is_joint(letters[end..next]) and is_run(letters[next..], tiles - 1) {
+          can_finish(letters[end..], tiles - 1)
+        }
+      }
+    } by {
+      prove letters[end..][..next - end] == letters[end..next]
+        and letters[end..][next - end..] == letters[next..]
+    }
+  }
+}
+
 pub proof fn line_spells_a_run(line: [Piece], letters: [u8]) {
   require line.size > 0 and line_can_spell(line, letters)
   claim is_run(letters, line_cost(line))

@@ -1,7 +1,7 @@
 // Finds a way to spell some letters with as few tiles as possible. That none takes fewer is proved
 // here, with the help of runs.stet. That this one spells them is checked by the Puzzle.
 import ./pieces { Piece, Position, join, line_cost }
-import ./runs { is_joint, is_name, is_run }
+import ./runs { can_finish, is_name, is_run, run_starts_with_a_name }
 import ./tiles { Tile, all_tiles }
 
 pub type Role = tile(Tile) | position(Position)
@@ -50,6 +50,8 @@ fn runs_from(letters: Str, at: Int, endings: [List<Part>?]) -> List<List<Part>> 
 
   claim every tiles in 1..=letters.size {
     if is_run(letters.bytes[at..], tiles) { has_within(result, tiles) }
+  } by {
+    run_starts_with_a_name(letters.bytes[at..], tiles)
   }
 
   firsts = tiles_at(letters.bytes[at..])
@@ -67,12 +69,6 @@ fn runs_from(letters: Str, at: Int, endings: [List<Part>?]) -> List<List<Part>> 
   }
 
   runs
-}
-
-// After a name, `tiles` more tiles can spell what's left.
-spec fn can_finish(left: [u8], tiles: Int) -> Bool {
-  if tiles == 0 { return left.is_empty() }
-  any next in 0..=left.size { is_joint(left[..next]) and is_run(left[next..], tiles) }
 }
 
 // The best run for each way to go on from the tile `first`, whose name stops at `end`.
