@@ -89,6 +89,7 @@ fn parse_line(take words: List<Text>) -> List<Piece>? {
   line
 }
 
+// This takes its words from the end too.
 fn parse_piece(edit words: List<Text>) -> Piece? {
   claim if leading_piece((old words).reversed()) is some(piece) {
     result == piece and (old words).reversed() == piece_words(piece) + words.reversed()

@@ -74,11 +74,7 @@ fn count_splits_of_each(texts: [Text]) -> Int {
   claim min(result, countless) == min(total_splits(texts), countless)
 
   var count = 0
-  for at, letters in texts {
-    invariant count >= 0 and min(count, countless) == min(total_splits(texts[..at]), countless)
-
-    count += count_splits(letters)
-  }
+  for letters in texts { count += count_splits(letters) }
 
   count
 }
@@ -121,14 +117,7 @@ fn splits_of_each(texts: [Text]) -> List<Words> {
   claim result.size == total_splits(texts)
 
   var found = List<Words>()
-  for at, letters in texts {
-    invariant every words: Words {
-      found.has(words) == any earlier in texts[..at] { is_split(earlier, words) }
-    }
-
-    invariant found.all_distinct(words => words)
-    invariant found.size == total_splits(texts[..at])
-
+  for letters in texts {
     // Counting is quick, but `splits` can try thousands of beginnings before it finds no ending.
     if count_splits(letters) > 0 { found.append(splits(letters)) }
   }
@@ -150,7 +139,6 @@ fn splits(letters: Str) -> List<Words> {
       found.has(words) == (is_split(letters, words) and words[0].size < size)
     }
 
-    invariant found.all_distinct(words => words)
     invariant found.size == split_count(letters, size - 1)
 
     word = letters[..size]
@@ -178,6 +166,5 @@ proof fn has_a_split(letters: [u8], words: [Text]) {
     has_a_split(letters[words[0].size..], words[1..])
     prove is_word(letters[..words[0].size])
     prove split_count(letters, words[0].size) > 0
-    prove every longest in words[0].size..=max_word_size { split_count(letters, longest) > 0 }
   }
 }

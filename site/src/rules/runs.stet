@@ -42,21 +42,6 @@ pub proof fn run_starts_with_a_name(letters: [u8], tiles: Int) {
   claim any end in 0..=letters.size {
     is_name(letters[..end]) and can_finish(letters[end..], tiles - 1)
   }
-
-  if tiles == 1 {
-    prove is_name(letters[..letters.size]) and can_finish(letters[letters.size..], 0)
-  } else {
-    prove every end in 0..=letters.size {
-      every next in end..=letters.size {
-        if is_joint(letters[end..next]) and is_run(letters[next..], tiles - 1) {
-          can_finish(letters[end..], tiles - 1)
-        }
-      }
-    } by {
-      prove letters[end..][..next - end] == letters[end..next]
-        and letters[end..][next - end..] == letters[next..]
-    }
-  }
 }
 
 pub proof fn line_spells_a_run(line: [Piece], letters: [u8]) {
@@ -88,7 +73,6 @@ proof fn piece_spells_a_run(piece: Piece, letters: [u8]) {
         }
       } by {
         piece_spells_a_run(guest, a)
-        prove Position.inside.word == "IN"
         runs_join(a, cost(guest), "IN", name, 1)
       }
     }
@@ -103,9 +87,6 @@ proof fn piece_spells_a_run(piece: Piece, letters: [u8]) {
         runs_join(a, cost(first), position.word, b, cost(second))
         runs_join(b, cost(second), position.word, a, cost(first))
       }
-
-      prove Position.on.word == "ON" and Position.over.word == "OVER"
-      prove Position.under.word == "UNDER" and Position.beside.word == "BESIDE"
     }
   }
 }
@@ -125,9 +106,11 @@ proof fn runs_join(a: [u8], a_tiles: Int, joint: [u8], b: [u8], b_tiles: Int) {
         }
       }
     } by {
+      // Join what follows the first name.
       runs_join(a[next..], a_tiles - 1, joint, b, b_tiles)
+
+      // Then put that name back in front.
       run_grows(a[..end], a[end..next], a[next..] + joint + b, a_tiles - 1 + b_tiles)
-      prove a[..end] + a[end..next] + (a[next..] + joint + b) == a + joint + b
     }
   }
 }

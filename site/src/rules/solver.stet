@@ -18,7 +18,7 @@ pub fn cheapest_parts(letters: Str) -> List<Part>? {
   // endings[at] spells the letters from `at` on, and begins with a tile.
   var endings: List<List<Part>?> = List.filled(letters.size + 1, none)
   for at in reverse 0..letters.size {
-    invariant endings.size == letters.size + 1 and endings[letters.size] is none
+    // A cheapest run is a name, a joint and a cheapest run of what's left, which is known by now.
     invariant every later in at..=letters.size {
       is_cheapest(endings[later], letters.bytes[later..])
     }

@@ -54,6 +54,8 @@ proof fn sentence_has_words(words: [Text]) {
   if words.size > 0 {
     earlier = words[..words.size - 1]
     sentence_has_words(earlier)
+
+    // The last word stays in one part, since a Word has no space.
     parts_join(earlier.join(" "), ' ', words[words.size - 1])
   }
 }

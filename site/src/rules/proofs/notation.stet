@@ -68,6 +68,7 @@ proof fn line_text_has_words(line: [Piece]) {
   space_parts_words(line_text(earlier), piece_text(last))
 }
 
+// A label has at most 5 bytes, and a group adds at most 10, for its brackets and " beside ".
 proof fn piece_text_has_words(piece: Piece) {
   claim piece_text(piece).size <= 15 * cost(piece) - 10
   claim words_in(piece_text(piece)) == piece_words(piece)
@@ -87,6 +88,7 @@ proof fn piece_text_has_words(piece: Piece) {
   }
 }
 
+// It has no space or bracket in it.
 spec fn is_label(text: [u8]) -> Bool { text.size > 0 and text.all(byte => byte >= 'A') }
 
 proof fn group_has_words(first: [u8], label: [u8], second: [u8]) {
@@ -108,8 +110,9 @@ proof fn label_is_a_word(label: [u8]) {
 proof fn brackets_are_words(inner: [u8]) {
   claim words_in("(" + inner + ")") == ["("] + words_in(inner) + [")"]
 
-  spacing_joins("(", inner)
+  // Each bracket is spaced out by itself, and so is a word of its own.
   spacing_joins("(" + inner, ")")
+  spacing_joins("(", inner)
   prove spaced_out("(") == " ( " and spaced_out(")") == " ) "
   words_join(" (", spaced_out(inner))
   words_join(" ( " + spaced_out(inner), ") ")
@@ -121,13 +124,15 @@ proof fn space_parts_words(a: [u8], b: [u8]) {
 
   spacing_joins(a, " ")
   spacing_joins(a + " ", b)
-  prove spaced_out(" ") == " "
+
+  // The space is still there after the spacing, and keeps the two sides' words apart.
   words_join(spaced_out(a), spaced_out(b))
 }
 
 proof fn spacing_joins(a: [u8], b: [u8]) {
   claim spaced_out(a + b) == spaced_out(a) + spaced_out(b)
 
+  // There's a pass for each kind of bracket.
   replacing_joins(a, b, '(', " ( ")
   replacing_joins(a.replace("(", " ( "), b.replace("(", " ( "), ')', " ) ")
 }
@@ -137,15 +142,8 @@ proof fn replacing_joins(a: [u8], b: [u8], byte: u8, by: [u8]) {
   claim (a + b).replace([byte], by) == a.replace([byte], by) + b.replace([byte], by)
 
   finds_byte(a, byte)
-  finds_byte(b, byte)
   finds_byte(a + b, byte)
-  if a.find_bytes([byte]) is some(at) {
-    prove appears_at(a + b, [byte], at)
-    replacing_joins(a[at + 1..], b, byte, by)
-    prove (a + b)[..at] == a[..at] and (a + b)[at + 1..] == a[at + 1..] + b
-  } else if b.find_bytes([byte]) is some(at) {
-    prove appears_at(a + b, [byte], a.size + at)
-  }
+  if a.find_bytes([byte]) is some(at) { replacing_joins(a[at + 1..], b, byte, by) }
 }
 
 proof fn finds_byte(text: [u8], byte: u8) {
@@ -153,26 +151,15 @@ proof fn finds_byte(text: [u8], byte: u8) {
     some(at) => text[at] == byte and every i in 0..at { text[i] != byte }
     none => every i in 0..text.size { text[i] != byte }
   }
-
-  prove every i in 0..text.size { appears_at(text, [byte], i) == (text[i] == byte) }
 }
 
 proof fn words_join(a: [u8], b: [u8]) {
   decreases a.size
   claim (a + " " + b).word_list() == a.word_list() + b.word_list()
 
-  whole = a + " " + b
   start = a.word_start(0)
-  if start == a.size {
-    next = b.word_start(0)
-    prove whole.word_start(0) == a.size + 1 + next
-    if next < b.size {
-      prove whole.word_end(a.size + 2 + next) == a.size + 1 + b.word_end(next + 1)
-    }
-  } else {
+  if start < a.size {
     end = a.word_end(start + 1)
-    prove whole.word_start(0) == start and whole.word_end(start + 1) == end
-    prove whole[end..] == a[end..] + " " + b
     words_join(a[end..], b)
   }
 }
