@@ -19,7 +19,8 @@ Progress is saved in the browser. The page is written in Stet, whose pages are e
 1. A reading comes only from the tiles, the drawings' listed names and their positions.
 2. Every valid reading is shown, and any of them can count.
 3. Every requested message has a known arrangement within its allowance.
-4. The sheet never holds more tiles than the allowance.
+4. The sheet never holds more tiles than the allowance, or breaks the other limits below.
+5. Only a solution wins a heart, and only one with the fewest possible tiles wins a golden heart. A later try never takes either away.
 
 The brief left these open, and this is how they were decided:
 
@@ -27,24 +28,33 @@ The brief left these open, and this is how they were decided:
 - Beside says BESIDE, and is drawn as two pieces on a bench. Pieces that stand apart aren't a group, and are just read from left to right.
 - A on B and A over B can also be read as B UNDER A, and beside goes both ways. Robin puts in the spaces, in every way that makes known words.
 - Only a tile has an inside, so what's put in a group goes into the group's first tile.
-- So that every reading can be listed and every tile seen, a move is refused if it would make more than 16 tiles, 256 spellings or 500 readings, or put a tile inside more than three others. The long lists of readings scroll.
+- So that every reading can be listed and every tile seen, a move is refused if it would make more than 16 tiles, 256 spellings or 500 readings, or put a tile inside more than three others. A spelling counts twice if it can be reached in two ways, as that of a star beside a star can. The long lists of readings scroll.
+
+One question is open. The limit on readings applies after every move, so a message of the player's own can have a known arrangement that's refused part of the way, if it's laid from the left. "Teacup can cannot on nests pink in ears" has 385 readings, but 505 before its last tile, and can be laid from the right. Should such a message be refused? It's accepted for now, since a search found none that couldn't be laid in some order.
 
 ## What's proved
 
-The claims are in site/src/rules.
+The claims are in site/src/rules. They're about calls that return, so they don't rule out a panic. They take the vocabulary and the drawings' names as given.
 
-- **The list of readings is exact** (spelling.stet, reading.stet). It has every sequence of known words that the arrangement spells, once each, and nothing else. Putting the message first adds and drops none. The drawings' names and the vocabulary are taken as given.
+- **The bubble is given every reading, once each, and nothing else** (spelling.stet, reading.stet, hearing.stet, speech.stet). A reading is a sequence of known words that the arrangement spells. If the message is one of them, it comes first, and each comes with the answer to its own words. The proof stops at what the bubble is given, and drawing that is only tested.
 - **A over B reads just as B under A does,** which is the same picture.
 - **A message counts as said exactly when** it's one of the readings and the tiles are within the allowance (puzzle.stet).
-- **No puzzle exists without an arrangement that says its message within its allowance.** The solver isn't proved: its answer is checked each time a puzzle is made. That it succeeds for the story's twelve messages is only tested.
-- **No board holds more tiles than its allowance,** even one from a link or from saved data (board.stet). A refused move changes nothing, and moving, grouping and ungrouping don't change the number of tiles (moves.stet).
+- **No board breaks a limit,** even one from a link or from saved data (board.stet). The limits are its allowance, 16 tiles, 256 spellings, 500 readings and three levels of "in". An arrangement that's within them all is never refused, and the counts that they go by are exact.
+- **A refused move changes nothing,** and moving, grouping and ungrouping don't change the number of tiles (moves.stet). Which moves make sense, and where a piece lands, are only tested.
+- **Every puzzle has a known arrangement that says its message, and is within its allowance and all the other limits** (puzzle.stet). That holds because the solver's answer is checked each time a puzzle is made. One that breaks a limit is refused, and one that said something else would be a panic. The proof is about the finished arrangement, and not the moves that lead to it.
+- **No arrangement says a puzzle's message with fewer tiles than the known one,** however it's grouped (solver.stet, runs.stet).
+- **A heart is won exactly by a solution, and a golden heart exactly by one that nothing beats** (progress.stet). A saved heart has to be a solution too, whatever text was saved.
+- **Keeping a try never makes a saved best worse.** After a solution, the best is at least as cheap as that one. The other messages' bests are left alone, and none of the other methods of Progress changes any. The proof stops at the Progress value, so the page's passing each move to it, and the browser's keeping it, are only tested.
+- **A board's text reads back as the same arrangement** (notation.stet), which is how drafts and bests are kept.
 
 ## What's only tested
 
-- That a move puts the right piece in the right place, and that the limits on spellings, readings and nesting hold.
-- That the solver's arrangement is the cheapest, which a golden heart is measured by.
-- Robin's answers, the hints, the hearts, saving and links.
-- Everything on the screen: that the picture matches the arrangement, that the bubble lists the readings, and the buttons, keys and dragging. One test plays the whole story.
+- That the known words are those in words.txt, and that each drawing is read by the names that the tray lists under it.
+- That a puzzle can be made, and its known arrangement laid out move by move, for the story's twelve messages, every single word and random phrases.
+- That a move puts the right piece in the right place. Every way to place a piece in a line of up to six is compared with a plain model.
+- That the sheet's allowance is the open message's, which is checked after every event in the page tests (bench.stet).
+- Robin's answers, the hints, the keepsake's totals, links, and saving in the browser, including from two tabs.
+- Everything on the screen: that the picture matches the arrangement, that the bubble lists the readings, and the buttons, keys and dragging. One test scrolls through 500 readings, and one plays the whole story.
 
 ## The code
 
