@@ -28,10 +28,10 @@ pub type Topic =
 
 pub const max_word_size = 10
 
-type Word = Text where not it.has(' ')
+type Topics = Map<Text, Topic> where it.all((word, _) => not word.has(' '))
 
 const source: Str = embed "words.txt"
-const topics: Map<Word, Topic> = read_topics(source)
+const topics: Topics = read_topics(source)
 
 pub const all_words: List<Text> = topics.keys().sorted()
 
@@ -55,7 +55,7 @@ proof fn sentence_has_words(words: [Text]) {
     earlier = words[..words.size - 1]
     sentence_has_words(earlier)
 
-    // The last word stays in one part, since a Word has no space.
+    // The last word stays in one part, since it has no space.
     parts_join(earlier.join(" "), ' ', words[words.size - 1])
   }
 }
@@ -63,8 +63,8 @@ proof fn sentence_has_words(words: [Text]) {
 pub fn topic_of(word: Str) -> Topic { topics.get(word) else :plain }
 
 // This runs when the page is built, so a slip in the list stops the build.
-fn read_topics(text: Str) -> Map<Word, Topic> {
-  var found = Map<Word, Topic>(), topic = Topic.plain
+fn read_topics(text: Str) -> Topics {
+  var found = Map<Text, Topic>(), topic = Topic.plain
   for line in text.lines() {
     if line.starts_with("#") { continue }
     if line.strip_prefix("[")?.strip_suffix("]") is some(name) {
