@@ -20,7 +20,7 @@ Progress is saved in the browser. The page is written in Stet, whose pages are e
 2. Every valid reading is shown, and any of them can count.
 3. Every requested message has a known arrangement within its allowance.
 4. The sheet never holds more tiles than the allowance, or breaks the other limits below.
-5. Only a solution wins a heart, and only one with the fewest possible tiles wins a golden heart. A later try never takes either away.
+5. Only a solution wins a heart, and only one with the fewest possible tiles wins a golden heart. In the story, a later try never takes either away.
 
 The brief left these open, and this is how they were decided:
 
