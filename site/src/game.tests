@@ -1,5 +1,5 @@
 import test_tabs { BrowserTab, css, open_tab }
-import ./playing { laid, play, text_of }
+import ./playing { ask_for, laid, open_own_words, play, text_of }
 
 with test_tabs
 
@@ -103,6 +103,22 @@ test "a dearer solution in another tab doesn't take a golden heart away" {
     tab.reload()
     expect prize(tab, 7) == "golden"
   }
+}
+
+test "a tab that was left open doesn't erase what was laid in another" {
+  (busy, idle) = (open_own_words(), open_own_words())
+  play(busy, "I heart ewe")
+  idle.press("ctrl+z")
+  play(idle, "ring")
+  busy.reload()
+  expect laid(busy) == ["I", "heart", "ewe", "ring"]
+}
+
+test "a tab that was left open shows the message that was typed in another" {
+  (busy, idle) = (open_own_words(), open_own_words())
+  ask_for(busy, "be mine")
+  play(busy, "bee M")
+  expect text_of(idle, ".message") == "BE MINE" and laid(idle) == ["bee", "M"]
 }
 
 test "a heart that's written into the saved text has to be a solution" {

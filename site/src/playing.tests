@@ -7,6 +7,11 @@ pub fn open_own_words() -> BrowserTab {
   tab
 }
 
+pub fn ask_for(tab: BrowserTab, message: Str) {
+  tab.type("A message of your own", message)
+  tab.click("Make a puzzle")
+}
+
 // Presses a button for each word: a position's, or else a tile's, as in "W G in".
 pub fn play(tab: BrowserTab, steps: Str) {
   for step in steps.words() {

@@ -1,12 +1,7 @@
-import test_tabs { BrowserTab, css }
-import ../playing { laid, open_own_words, play, text_of }
+import test_tabs { css }
+import ../playing { ask_for, laid, open_own_words, play, text_of }
 
 with test_tabs
-
-fn ask_for(tab: BrowserTab, message: Str) {
-  tab.type("A message of your own", message)
-  tab.click("Make a puzzle")
-}
 
 test "a typed message becomes a puzzle, which outlasts a reload" {
   tab = open_own_words()
