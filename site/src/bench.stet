@@ -25,6 +25,9 @@ pub live can_redo = @history.can_redo()
 // Board proves that it stays within its own allowance. This says that it's the open message's.
 tested claim @allowance == (game.puzzle?.allowance else max_tiles)
 
+// Each move saves the whole sheet, so it would erase anything that's saved and isn't on show.
+tested claim @work.board == game.draft()
+
 // The grouping buttons work on the piece at this index and the next. Those are the selected piece
 // and the one before it, unless it's the first.
 pub live pair_start: Int? = if @line.size >= 2 { max(@selected - 1, 0) } else { none }

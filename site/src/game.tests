@@ -1,3 +1,4 @@
+import random
 import test_tabs { BrowserTab, css, open_tab }
 import ./playing { ask_for, laid, open_own_words, play, text_of }
 
@@ -119,6 +120,48 @@ test "a tab that was left open shows the message that was typed in another" {
   ask_for(busy, "be mine")
   play(busy, "bee M")
   expect text_of(idle, ".message") == "BE MINE" and laid(idle) == ["bee", "M"]
+}
+
+type Step = lay | remove | undo | redo | change_scene | change_message | reload
+
+fn take_step(tab: BrowserTab, step: Step, letter: Str) {
+  match step {
+    :lay => tab.press(letter)
+    :remove => tab.press("backspace")
+    :undo => tab.press("ctrl+z")
+    :redo => tab.press("ctrl+shift+z")
+    :change_scene => tab.click(if is_in_story(tab) { "Own words" } else { "Message 2" })
+    :change_message if is_in_story(tab) => {}
+    :change_message if tab.is_visible("New message") => tab.click("New message")
+    :change_message => ask_for(tab, if letter == "a" { "be mine" } else { "wine" })
+    :reload => tab.reload()
+  }
+}
+
+fn is_in_story(tab: BrowserTab) -> Bool { text_of(tab, ".eyebrow") != "Your own words" }
+
+// Which sheet a tab is showing.
+fn sheet_of(tab: BrowserTab) -> Text { text_of(tab, ".eyebrow, .message") }
+
+test "two tabs both show what was last laid on a sheet, and neither undoes the other's work" {
+  set_time_limit(180s)
+  var rng = random.new(each(1, 2, 3))
+  tabs = [open_own_words(), open_own_words()]
+
+  // What's on each sheet, and which tab put it there.
+  var sheets = Map<Text, (List<Text>, Int)>()
+  for _ in 0..80 {
+    (at, step) = (rng.below(2), Step.all[rng.below(Step.all.size)])
+    (earlier, author) = sheets.get(sheet_of(tabs[at])) else ([], at)
+    take_step(tabs[at], step, ["a", "b"][at])
+    if step is :lay | :remove | :undo | :redo and laid(tabs[at]) != earlier {
+      expect author == at or step is :lay | :remove
+      sheets[sheet_of(tabs[at])] = (laid(tabs[at]), at)
+    }
+
+    for tab in tabs { expect laid(tab) == (sheets.get(sheet_of(tab))?.0 else []) }
+    if not tabs.any(is_in_story) { expect sheet_of(tabs[0]) == sheet_of(tabs[1]) }
+  }
 }
 
 test "a heart that's written into the saved text has to be a solution" {
