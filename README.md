@@ -7,7 +7,7 @@ A picture-puzzle game. A shy hedgehog wants to propose to Robin, and can afford 
 - **Share** makes a link that shows your arrangement to a friend as a riddle.
 - **Help** has the rules, the keys and Robin's vocabulary of about 1,200 words.
 
-Progress is saved in the browser. The page is written in Stet, whose pages are experimental, and it has been tried only in Chromium.
+Progress is saved in the browser. Tabs can be on different messages, but two that are on the same one share its sheet, and a move in one clears the other's Undo. The page is written in Stet, whose pages are experimental, and it has been tried only in Chromium.
 
     stet run --watch    # serves it at http://127.0.0.1:8080
     stet test           # needs Node 22.15 or later, and Chromium
@@ -52,7 +52,7 @@ The claims are in site/src/rules. They're about calls that return, so they don't
 - That the known words are those in words.txt, and that each drawing is read by the names that the tray lists under it.
 - That a puzzle can be made, and its known arrangement laid out move by move, for the story's twelve messages, every single word and random phrases.
 - That a move puts the right piece in the right place. Every way to place a piece in a line of up to six is compared with a plain model.
-- That the sheet's allowance is the open message's, which is checked after every event in the page tests (bench.stet).
+- That the sheet on show is the one that's saved, and its allowance is the open message's. Both are checked after every event in the page tests (bench.stet).
 - Robin's answers, the hints, the keepsake's totals, links, and saving in the browser, including from two tabs.
 - Everything on the screen: that the picture matches the arrangement, that the bubble lists the readings, and the buttons, keys and dragging. One test scrolls through 500 readings, and one plays the whole story.
 

@@ -7,7 +7,7 @@ import ./rules/pieces { Position }
 import ./rules/puzzle { Puzzle }
 import ./rules/tiles { Tile }
 
-data Work { board: Board, focus: Int }
+data Work { sheet_name: Text, board: Board, focus: Int }
 
 var work = resumed()
 var history = undo.History<Work>.new()
@@ -34,7 +34,7 @@ pub live pair_start: Int? = if @line.size >= 2 { max(@selected - 1, 0) } else { 
 
 fn resumed() -> Work {
   board = game.draft()
-  Work { board, focus: max(board.line.size - 1, 0) }
+  Work { sheet_name: game.sheet_name, board, focus: max(board.line.size - 1, 0) }
 }
 
 // Opens a scene, or with none, the player's own words.
@@ -51,6 +51,12 @@ pub fn open_own(puzzle: Puzzle?) {
   change_sheet()
 }
 
+// Another tab has saved something. If it changed this sheet, the history is dropped too, since Undo
+// would erase that tab's work.
+pub fn catch_up() {
+  if game.sheet_name != @work.sheet_name or game.draft() != @work.board { change_sheet() }
+}
+
 fn change_sheet() {
   @work = resumed()
   @history.clear()
@@ -65,7 +71,7 @@ pub fn make(move: Move) {
   }
 
   if board != @work.board { @history.record(@work) }
-  @work = Work { board, focus }
+  @work = Work { ..@work, board, focus }
   finish_change()
 }
 

@@ -1,18 +1,21 @@
 // Which message the player is working on, and what they've won.
 import storage
+import ./bench
 import ./rules/album { Album }
 import ./rules/board { Board, max_tiles }
 import ./rules/progress { Progress }
 import ./rules/puzzle { Puzzle, words_of }
 import ./rules/story { scenes }
 
-live saved = storage.slot("proposal-in-pieces", Progress())
+live saved = storage.slot("proposal-in-pieces", Progress(), on.outside_change: bench.catch_up())
 
 // The open scene, or none for the player's own words. It doesn't follow what's saved, so that two
 // tabs can be on different scenes.
 pub var scene_index: Int? = @saved.value.scene.map(index => index.clamp(0, scenes.size - 1))
 
-pub var own_puzzle: Puzzle? = puzzle_for(@saved.value.own_message)
+// Only one message of the player's own is saved, so every tab shows that one.
+live own_message = @saved.value.own_message
+pub live own_puzzle: Puzzle? = puzzle_for(@own_message)
 
 pub live scene = @scene_index.map(index => scenes[index])
 live story_puzzles = scenes.map(each => each.puzzle())
@@ -22,7 +25,7 @@ pub live message: List<Text> = @puzzle?.message else []
 pub live prizes = @story_puzzles.map(each => @saved.value.prize(each))
 
 // A player's message may be one of the story's too, and it has a sheet of its own even then.
-live sheet_name = "{if @scene is none { "own" } else { "story" }}:{@message.join(" ")}"
+pub live sheet_name = "{if @scene is none { "own" } else { "story" }}:{@message.join(" ")}"
 
 fn puzzle_for(typed: Str) -> Puzzle? {
   Puzzle(words_of(typed)) catch _ { return none }
@@ -30,7 +33,6 @@ fn puzzle_for(typed: Str) -> Puzzle? {
 
 pub fn choose_own(chosen: Puzzle?) {
   text = chosen?.text() else ""
-  @own_puzzle = chosen
   @saved.change(it => it.own_message = copy text)
 }
 

@@ -95,10 +95,9 @@ test "two tabs play different scenes at once, and both wins are kept" {
 test "a dearer solution in another tab doesn't take a golden heart away" {
   (first, second) = (open_tab("/"), open_tab("/"))
   for tab in [first, second] { tab.click("Message 7") }
-  play(first, "S ear")
-  play(second, "S O N")
-  play(first, "on")
-  play(second, "ear")
+  play(first, "S ear on")
+  second.click("Clear")
+  play(second, "S O N ear")
   expect text_of(second, ".verdict") == "Said with 4 tiles! A golden heart takes 2."
   for tab in [first, second] {
     tab.reload()
@@ -120,6 +119,37 @@ test "a tab that was left open shows the message that was typed in another" {
   ask_for(busy, "be mine")
   play(busy, "bee M")
   expect text_of(idle, ".message") == "BE MINE" and laid(idle) == ["bee", "M"]
+}
+
+test "a tab keeps its history while another plays a different scene" {
+  (first, second) = (open_own_words(), open_tab("/"))
+  play(first, "A B")
+  second.click("Message 1")
+  play(second, "W G in")
+  first.click("Undo")
+  expect laid(first) == ["A"]
+}
+
+test "a message from another tab starts afresh, even if its sheet looks the same" {
+  tab = open_own_words()
+  ask_for(tab, "wine")
+  play(tab, "W")
+  for button in ["Clear", "Hint"] { tab.click(button) }
+
+  tab.store(:local, "proposal-in-pieces", `{"own_message": "SONG"}`)
+  expect text_of(tab, ".message") == "SONG"
+  expect tab.is_disabled("Undo") and tab.is_visible("Hint")
+}
+
+test "a tab that can't save keeps its sheet when another tab saves" {
+  (full, other) = (open_tab("/"), open_tab("/"))
+  full.set_storage_full(true)
+  play(full, "W G in")
+  other.set_storage_full(false)
+  other.click("Message 2")
+  play(other, "H")
+  expect other.stored(:local, "proposal-in-pieces")?.contains("HONEY") == true
+  expect laid(full) == ["W in G"]
 }
 
 type Step = lay | remove | undo | redo | change_scene | change_message | reload

@@ -37,7 +37,7 @@ pub view OwnWordsCard() {
     <p class="eyebrow">"Your own words"</p>
     if game.own_puzzle is some(puzzle) {
       <p class="setting">"It can be done, with not a tile to spare."</p>
-      <Challenge puzzle={puzzle} prize={prize_for(puzzle, bench.line)}>
+      <Challenge key={puzzle.text()} puzzle={puzzle} prize={prize_for(puzzle, bench.line)}>
         <button class="small" on.click={bench.open_own(none)}>"New message"</button>
       </Challenge>
     } else {
