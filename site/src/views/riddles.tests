@@ -1,12 +1,12 @@
+import codec
 import test_tabs { css, open_tab }
-import ../playing { laid, open_own_words, play, text_of }
+import ../playing { ask_for, laid, open_own_words, play, text_of }
 
 with test_tabs
 
 test "a friend opens the link, sees the tiles, and asks Robin" {
   tab = open_own_words()
-  tab.type("A message of your own", "I love you")
-  tab.click("Make a puzzle")
+  ask_for(tab, "I love you")
   play(tab, "I heart ewe")
   tab.click("Share")
   tab.click("Copy link")
@@ -22,6 +22,14 @@ test "a friend opens the link, sees the tiles, and asks Robin" {
   friend.click("Play the game")
   friend.reload()
   expect friend.count(css("dialog")) == 0 and laid(friend).is_empty()
+}
+
+test "a link doesn't carry a typed message that its tiles don't say" {
+  tab = open_own_words()
+  ask_for(tab, "I love your sister")
+  play(tab, "H I")
+  tab.click("Share")
+  expect tab.value("Link").cut('=').1 == codec.base64_url("H I:")
 }
 
 test "a link can't make Robin say what its tiles don't" {
