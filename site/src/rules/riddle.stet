@@ -5,10 +5,19 @@ import ./notation
 import ./pieces { Piece }
 import ./progress { load_board }
 import ./puzzle { words_of }
-import ./reading { Words }
+import ./reading { Words, is_reading }
 
 // The message is what the sender meant. It only decides which of the readings is said first.
-pub data Riddle { line: List<Piece>, message: Words }
+pub type Riddle { pub readonly line: List<Piece>, pub readonly message: Words }
+  // Anyone can decode a link, so it holds no words that its tiles don't say.
+  claim @message.is_empty() or is_reading(@line, @message)
+
+pub fn Riddle.new(line: [Piece], message: [Text]) -> Riddle {
+  claim result.line == line
+  claim if is_reading(line, message) { result.message == message }
+
+  Riddle { line, message }
+}
 
 // This is in base64 so that the link doesn't give the answer away.
 pub fn Riddle.code(self) -> Text {
@@ -24,5 +33,5 @@ pub fn decode(code: Str) -> Riddle? {
   board = try load_board(arrangement, max_tiles)
   if board.line.is_empty() { return none }
 
-  Riddle { line: board.line, message: words_of(try message) }
+  Riddle(board.line, words_of(try message))
 }

@@ -18,7 +18,7 @@ pub view SendRiddle(on.close) {
     } else {
       <Strip line={bench.line}/>
       <p>"Whoever opens this link sees only the tiles, until they ask Robin to read them."</p>
-      <Link code={Riddle { line: bench.line, message: game.message }.code()}/>
+      <Link code={Riddle(bench.line, game.message).code()}/>
     }
   </Panel>
 }

@@ -33,8 +33,8 @@ test "a link doesn't carry a typed message that its tiles don't say" {
 }
 
 test "a link can't make Robin say what its tiles don't" {
-  forged = Riddle { line: [:single(:drawing(:ring))], message: ["MARRY", "ME"] }
-  tab = open_tab("/?riddle={forged.code()}")
+  forged = codec.base64_url("ring:MARRY ME")
+  tab = open_tab("/?riddle={forged}")
   tab.click("Ask Robin")
   expect text_of(tab, "dialog .reading") == "“RING”"
 }
