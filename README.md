@@ -45,6 +45,7 @@ The claims are in site/src/rules. They're about calls that return, so they don't
 - **No arrangement says a puzzle's message with fewer tiles than the known one,** however it's grouped (solver.stet, runs.stet).
 - **A heart is won exactly by a solution, and a golden heart exactly by one that nothing beats** (progress.stet). A saved heart has to be a solution too, whatever text was saved.
 - **Keeping a try never makes a saved best worse.** After a solution, the best is at least as cheap as that one. The other messages' bests are left alone, and none of the other methods of Progress changes any. The proof stops at the Progress value, so the page's passing each move to it, and the browser's keeping it, are only tested.
+- **A riddle holds no words that its tiles don't say** (riddle.stet), and keeps the sender's message if they do say it. Turning that into a link is only tested.
 - **A board's text reads back as the same arrangement** (notation.stet), which is how drafts and bests are kept.
 
 ## What's only tested

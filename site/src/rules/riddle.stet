@@ -5,7 +5,7 @@ import ./notation
 import ./pieces { Piece }
 import ./progress { load_board }
 import ./puzzle { words_of }
-import ./reading { Words, is_reading }
+import ./reading { Words, is_reading, readings }
 
 // The message is what the sender meant. It only decides which of the readings is said first.
 pub type Riddle { pub readonly line: List<Piece>, pub readonly message: Words }
@@ -16,7 +16,7 @@ pub fn Riddle.new(line: [Piece], message: [Text]) -> Riddle {
   claim result.line == line
   claim if is_reading(line, message) { result.message == message }
 
-  Riddle { line, message }
+  Riddle { line, message: if readings(line).has(message) { message } else { [] } }
 }
 
 // This is in base64 so that the link doesn't give the answer away.

@@ -2,9 +2,13 @@ import ./helpers { line, most_readings }
 
 test "a riddle reads back from its code" {
   for message in ["", "be mine"] {
-    riddle = Riddle { line: line("bee (M in E)"), message: words_of(message) }
+    riddle = Riddle(line("bee (M in E)"), words_of(message))
     expect decode(riddle.code()) == riddle
   }
+}
+
+test "an old link that holds more than its tiles say still opens" {
+  expect decode(codec.base64_url("H I:I LOVE YOUR SISTER")) == Riddle(line("H I"), [])
 }
 
 test "a code is refused if it's damaged, or no board could hold it" {
@@ -16,7 +20,7 @@ test "a code is refused if it's damaged, or no board could hold it" {
 
 test "a board at any of its limits can be sent" {
   for text in ["star ".repeat(16), "bee ".repeat(8), "(((A in B) in C) in D)", most_readings] {
-    riddle = Riddle { line: line(text), message: [] }
+    riddle = Riddle(line(text), [])
     expect decode(riddle.code()) == riddle
   }
 }
