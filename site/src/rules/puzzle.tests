@@ -77,6 +77,18 @@ test "a message is refused if its arrangement would break any of the limits" {
   expect Puzzle(words_of("ant in ant in ant in sun ".repeat(3))) fails Unspellable.too_tangled
 }
 
+test "a message isn't too tangled if another arrangement is just as cheap, and fits" {
+  for (message, fitting) in [
+    ("singing in longing", "((((S in G) in G) in L) on (G in G))"),
+    ("singing in tins", "(((S in G) in G) in can) S"),
+    ("tin tin tin tin tin", "can can can can can"),
+  ] {
+    board = Board.of(line(fitting), 16)
+    puzzle = Puzzle(words_of(message))
+    expect puzzle.is_solved_by(board.line) and puzzle.fewest_tiles() == board.tiles_used()
+  }
+}
+
 test "a phrase makes a puzzle unless it's too long" (picks: [u16; 3]) {
   message = picks.map(pick => all_words[Int(pick) % all_words.size])
   puzzle = Puzzle(message) catch e {
