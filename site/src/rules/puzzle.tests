@@ -1,6 +1,6 @@
 import ./board { Refusal }
 import ./helpers { line }
-import ./pieces { Position }
+import ./pieces { Position, join }
 import ./story { scenes }
 import ./vocabulary { all_words }
 
@@ -86,6 +86,34 @@ test "a message isn't too tangled if another arrangement is just as cheap, and f
     board = Board.of(line(fitting), 16)
     puzzle = Puzzle(words_of(message))
     expect puzzle.is_solved_by(board.line) and puzzle.fewest_tiles() == board.tiles_used()
+  }
+}
+
+// These make words in most positions, and a can says TIN just as a T in something does.
+const wordy: List<Piece> = line("T T can A sun ear")
+const groupings: List<Position?> = [none, :inside, :inside, :inside, :on, :under]
+
+// Each step lays a tile, and then may group the last two pieces twice.
+test "whatever a sheet says with the fewest tiles can be made a puzzle" (steps: [(u8, u8, u8); 7]) {
+  var board = Board.empty(16)
+  for (pick, inner, outer) in steps {
+    var next = board.line + [wordy[Int(pick) % wordy.size]]
+    for grouping in [inner, outer] {
+      position = groupings[Int(grouping) % groupings.size] else continue
+      [.., subject, target] = next else continue
+      next = next[..next.size - 2] + [join(subject, position, target)]
+    }
+
+    board = Board.of(next, 16) catch _ { continue }
+  }
+
+  for message in readings(board.line).first_items(4) {
+    cheapest = solver.cheapest_parts(message.join("")) else panic("nothing was found")
+    if solver.count_tiles(cheapest) < board.tiles_used() { continue }
+
+    puzzle = Puzzle(message)
+    expect puzzle.fewest_tiles() == board.tiles_used()
+    expect puzzle.parts.map(part => part.letters).join("") == message.join("")
   }
 }
 
