@@ -4,6 +4,7 @@ import ./pieces { Piece, line_cost, tile_count }
 import ./reading { Words, is_reading, letters_are_joined, readings }
 import ./runs { line_spells_a_run }
 import ./solver { Part }
+import ./untangling { arrange_shallow, simplest_parts }
 import ./vocabulary { is_known }
 
 pub type Puzzle {
@@ -32,7 +33,7 @@ pub fn Puzzle.new(message: [Text], spare: Int = 0) -> Puzzle {
     fail Unspellable.unknown_word(word)
   }
 
-  parts = solver.cheapest_parts(message.join("")) else fail Unspellable.blank
+  var parts = solver.cheapest_parts(message.join("")) else fail Unspellable.blank
   proposed = solver.arrange(parts)
   prove every line: List<Piece> {
     if is_reading(line, message) { line_cost(proposed) <= line_cost(line) }
@@ -42,7 +43,15 @@ pub fn Puzzle.new(message: [Text], spare: Int = 0) -> Puzzle {
   }
 
   allowance = Allowance.of(tile_count(proposed) + spare) else fail Unspellable.too_long
-  known = Board.of(proposed, allowance) catch _ { fail Unspellable.too_tangled }
+  known = Board.of(proposed, allowance) catch _ {
+    // Another arrangement that's just as cheap may be within the limits.
+    parts = simplest_parts(message.join("")) else fail Unspellable.too_tangled
+    simpler = arrange_shallow(parts)
+    if tile_count(simpler) != tile_count(proposed) { fail Unspellable.too_tangled }
+
+    Board.of(simpler, allowance) catch _ { fail Unspellable.too_tangled }
+  }
+
   if not readings(known.line).has(message) { panic("the solver's arrangement says something else") }
 
   Puzzle { message, allowance, known: known.line, parts }

@@ -89,6 +89,18 @@ test "a message isn't too tangled if another arrangement is just as cheap, and f
   }
 }
 
+test "the second try keeps to the limit on spellings too, and is never dearer" {
+  // The ewes and the ONs make 64 spellings, and the TINs need two cans if they're not to be too
+  // deep.
+  message = "you you you song song song tin tin tin tin tin"
+  puzzle = Puzzle(words_of(message))
+  expect puzzle.fewest_tiles() == 14 and puzzle.hints().size == puzzle.letter_count()
+  expect Puzzle(words_of("you {message}")) fails Unspellable.too_tangled
+
+  // This fits only with two tiles more than its cheapest arrangement has.
+  expect Puzzle(words_of("singing in winter"), spare: 2) fails Unspellable.too_tangled
+}
+
 // These make words in most positions, and a can says TIN just as a T in something does.
 const wordy: List<Piece> = line("T T can A sun ear")
 const groupings: List<Position?> = [none, :inside, :inside, :inside, :on, :under]

@@ -106,7 +106,7 @@ fn runs_after(first: Part, letters: Str, end: Int, endings: [List<Part>?]) -> Li
 }
 
 // The tiles that `letters` could begin with.
-fn tiles_at(letters: [u8]) -> List<Part> {
+pub fn tiles_at(letters: [u8]) -> List<Part> {
   claim every part in result {
     part.role is :tile(_) and 1 <= part.letters.size <= letters.size
   }
