@@ -45,6 +45,12 @@ test "typed text is tidied into words" {
   expect words_of("?").is_empty()
 }
 
+test "the marks that a phone or a pasted line brings aren't taken for letters" {
+  for typed in ["be mine…", "“be mine”", "be — mine", "be; mine:", `"be" (mine)`, "be\u{a0}mine"] {
+    expect words_of(typed) == ["BE", "MINE"]
+  }
+}
+
 test "every word in the vocabulary makes a puzzle that can be laid out" {
   for word in all_words {
     puzzle = Puzzle([word])
