@@ -1,4 +1,5 @@
 // A message to spell. A Puzzle can't be made without an arrangement that solves it.
+import unicode
 import ./board { Allowance, Board, may_lay }
 import ./pieces { Piece, line_cost, tile_count }
 import ./reading { Words, is_reading, letters_are_joined, readings }
@@ -89,10 +90,19 @@ pub fn Puzzle.is_solved_by(self, line: [Piece]) -> Bool {
   tile_count(line) <= @allowance and readings(line).has(@message)
 }
 
-// The words of a message that someone has typed. Apostrophes and closing marks aren't spelled.
+// The words of a message that someone has typed. Punctuation isn't spelled.
 pub fn words_of(typed: Str) -> Words {
-  var text = typed.upper_ascii().replace("'", "").replace("’", "")
-  for mark in [",", ".", "?", "!", "-"] { text = text.replace(mark, " ") }
+  var text = ""
+  for char in typed.upper_ascii().chars {
+    if char is not '\'' | '’' {
+      text.push_char(if is_silent(char) { ' ' } else { char })
+    }
+  }
 
-  text.words().list().map(word => word)
+  unicode.words(text).map(word => word)
+}
+
+// A mark that stands for a word is kept, so that the message is refused and not changed.
+fn is_silent(char: Char) -> Bool {
+  unicode.category(char).label.starts_with("P") and char is not '&' | '@' | '#' | '%'
 }

@@ -51,6 +51,12 @@ test "the marks that a phone or a pasted line brings aren't taken for letters" {
   }
 }
 
+test "what stands for a word isn't dropped from a message" {
+  for sign in ["&", "@", "#", "%", "+", "2", "♥", "é"] {
+    expect Puzzle(words_of("you {sign} me")) fails Unspellable.unknown_word(sign)
+  }
+}
+
 test "every word in the vocabulary makes a puzzle that can be laid out" {
   for word in all_words {
     puzzle = Puzzle([word])
