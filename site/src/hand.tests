@@ -91,3 +91,18 @@ test "a caret stands in the gap where the tile will land" {
   tab.pointer_up()
   expect laid(tab) == ["A", "B", "W"]
 }
+
+test "a piece in a wrapped line stays put when the pointer slips on it" {
+  tab = open_own_words()
+  tab.resize(390, 844)
+  play(tab, "M A R R Y M E S T A R S")
+  wait(1s)
+  before = laid(tab)
+  expect tab.bounding_box(css("#piece-10")).y > tab.bounding_box(css("#piece-0")).y
+  tab.point_at(css("#piece-10"), 10, 5)
+  tab.pointer_down()
+  tab.point_at(css("#piece-10"), 18, 8)
+  expect tab.is_visible(css(".held"))
+  tab.pointer_up()
+  expect laid(tab) == before
+}
