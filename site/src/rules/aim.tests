@@ -30,3 +30,40 @@ test "elsewhere on the sheet is the nearest gap in the nearest row" {
 }
 
 test "a piece can't be aimed at itself" { expect field(0).aim(120.0, 140.0, none) == Spot.gap(0) }
+
+// Lays pieces of these sizes out as the sheet does, in rows of three that are centered vertically.
+fn wrapped(sizes: [(u8, u8)]) -> List<Area> {
+  var areas = List<Area>(), top = 100.0
+  for row in sizes.chunks(3) {
+    row_height = 34.0 + F64(row.map(size => size.1).max() else 0)
+    var left = 20.0
+    for (extra_width, extra_height) in row {
+      (width, height) = (34.0 + F64(extra_width), 34.0 + F64(extra_height))
+      areas.push(Area { left, top: top + (row_height - height) / 2.0, width, height })
+      left += width + 11.0
+    }
+
+    top += row_height + 16.0
+  }
+
+  areas
+}
+
+test "a piece stays where it is until the pointer has left it" (
+  sizes: [(u8, u8); 8],
+  pick: u8,
+  path: [(u8, u8); 3],
+) {
+  held = Int(pick) % sizes.size
+  sheet = Area { left: 0.0, top: 0.0, width: 1000.0, height: 1200.0 }
+  crowded = Field { sheet, pieces: wrapped(sizes), held }
+  home = crowded.pieces[held]
+  var spot: Spot? = none
+  for (across, down) in path {
+    (x, y) = (home.width * F64(across) / 256.0, home.height * F64(down) / 256.0)
+    spot = crowded.aim(home.left + x, home.top + y, spot)
+
+    // The gaps on both sides of a piece leave it in its place.
+    expect spot == Spot.gap(held) or spot == Spot.gap(held + 1)
+  }
+}
