@@ -33,6 +33,11 @@ pub fn Field.aim(self, x: F64, y: F64, previous: Spot?) -> Spot? {
     }
   }
 
+  // In a wrapped line, a piece's own place is in the zones of the rows above and below it.
+  if @held is some(index) and @pieces.get(index) is some(home) and home.has(x, y) {
+    return Spot.gap(index)
+  }
+
   for position in Position.all {
     if position is :beside { continue }
     for index, piece in @pieces {
