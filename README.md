@@ -28,9 +28,14 @@ The brief left these open, and this is how they were decided:
 - Beside says BESIDE, and is drawn as two pieces on a bench. Pieces that stand apart aren't a group, and are just read from left to right.
 - A on B and A over B can also be read as B UNDER A, and beside goes both ways. Robin puts in the spaces, in every way that makes known words.
 - Only a tile has an inside, so what's put in a group goes into the group's first tile.
-- So that every reading can be listed and every tile seen, a move is refused if it would make more than 16 tiles, 256 spellings or 500 readings, or put a tile inside more than three others. A spelling counts twice if it can be reached in two ways, as that of a star beside a star can. The long lists of readings scroll.
+- So that every reading can be listed and tiles don't shrink without end, a move is refused if it would make more than 16 tiles, 256 spellings or 500 readings, or put a tile inside more than three others. A spelling counts twice if it can be reached in two ways, as that of a star beside a star can. The long lists of readings scroll.
+- A typed message's punctuation isn't spelled, so I'LL is ILL. A sign that stands for a word, such as &, is refused.
 
-One question is open. The limit on readings applies after every move, so a message of the player's own can have a known arrangement that's refused part of the way, if it's laid from the left. "Teacup can cannot on nests pink in ears" has 385 readings, but 505 before its last tile, and can be laid from the right. Should such a message be refused? It's accepted for now, since a search found none that couldn't be laid in some order.
+## Open questions
+
+1. **Should a typed message be refused if its known arrangement can't be laid from the left?** The limit on readings applies after every move. "Teacup can cannot on nests pink in ears" has 385 readings, but 505 before its last tile, so that move is refused, and nothing tells the player that it can be laid from the right. Such a message is accepted for now, since searches found none that couldn't be laid in some order. That isn't proved.
+2. **Should a typed message be offered with more tiles when its cheapest arrangements break a limit?** "Singing in winter" takes seven tiles with four levels of "in", and is refused, though nine tiles can say it. Accepting it would change the golden heart from the fewest tiles to the fewest that the sheet can hold.
+3. **Should small tiles be refused, or be possible to enlarge?** The limit on depth doesn't keep every tile readable. In a window of 1280 by 800, a tile inside three others is about 10 pixels wide, and one in a tall group there can be under 3. A friend who's sent that as a riddle has only the picture to go by. The story's known arrangements go no deeper than two.
 
 ## What's proved
 
@@ -41,7 +46,7 @@ The claims are in site/src/rules. They're about calls that return, so they don't
 - **A message counts as said exactly when** it's one of the readings and the tiles are within the allowance (puzzle.stet).
 - **No board breaks a limit,** even one from a link or from saved data (board.stet). The limits are its allowance, 16 tiles, 256 spellings, 500 readings and three levels of "in". An arrangement that's within them all is never refused, and the counts that they go by are exact.
 - **A refused move changes nothing,** and moving, grouping and ungrouping don't change the number of tiles (moves.stet). Which moves make sense, and where a piece lands, are only tested.
-- **Every puzzle has a known arrangement that says its message, and is within its allowance and all the other limits** (puzzle.stet). That holds because the solver's answer is checked each time a puzzle is made. One that breaks a limit is refused, and one that said something else would be a panic. The proof is about the finished arrangement, and not the moves that lead to it.
+- **Every puzzle has a known arrangement that says its message, and is within its allowance and all the other limits** (puzzle.stet). That holds because the solver's answer is checked each time a puzzle is made. If it breaks a limit, one other arrangement of the same cost is tried before the message is refused, and one that said something else would be a panic. The proof is about the finished arrangement, and not the moves that lead to it.
 - **No arrangement says a puzzle's message with fewer tiles than the known one,** however it's grouped (solver.stet, runs.stet).
 - **A heart is won exactly by a solution, and a golden heart exactly by one that nothing beats** (progress.stet). A saved heart has to be a solution too, whatever text was saved.
 - **Keeping a try never makes a saved best worse.** After a solution, the best is at least as cheap as that one. The other messages' bests are left alone, and none of the other methods of Progress changes any. The proof stops at the Progress value, so the page's passing each move to it, and the browser's keeping it, are only tested.
@@ -52,6 +57,7 @@ The claims are in site/src/rules. They're about calls that return, so they don't
 
 - That the known words are those in words.txt, and that each drawing is read by the names that the tray lists under it.
 - That a puzzle can be made, and its known arrangement laid out move by move, for the story's twelve messages, every single word and random phrases.
+- That a message isn't refused as too tangled when a sheet can say it with the fewest tiles (untangling.stet). That can still happen if both of the arrangements that are tried have over 500 readings.
 - That a move puts the right piece in the right place. Every way to place a piece in a line of up to six is compared with a plain model.
 - That the sheet on show is the one that's saved, and its allowance is the open message's. Both are checked after every event in the page tests (bench.stet).
 - Robin's answers, the hints, the keepsake's totals, links, and saving in the browser, including from two tabs.
