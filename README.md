@@ -18,9 +18,13 @@ Progress is saved in the browser. Tabs can be on different messages, but two tha
 
 1. A reading comes only from the tiles, the drawings' listed names and their positions.
 2. Every valid reading is shown, and any of them can count.
-3. Every requested message has a known arrangement within its allowance.
+3. Every message that's offered has a known arrangement that the sheet can hold, within its allowance. That's about the finished arrangement, so a message is offered even if it can't be laid from the left. When a move is refused for too many spellings or readings, the notice says that another order may work.
 4. The sheet never holds more tiles than the allowance, or breaks the other limits below.
-5. Only a solution wins a heart, and only one with the fewest possible tiles wins a golden heart. In the story, a later try never takes either away.
+5. Only a solution wins a heart. It wins a golden heart exactly when nothing that the sheet can hold says the message with fewer tiles. In the story, a later try never takes either away.
+6. A typed message's allowance is the fewest tiles that can say it with no tile inside more than three others. It's refused if that's over 16. Two arrangements with that many tiles are tried, and it's also refused if each has over 256 spellings or 500 readings, even where some other arrangement would fit.
+7. An arrangement isn't refused for having small tiles. Look closer, on the sheet and in a received riddle, shows every tile at least 24 pixels wide, in its place among the others. Looking never changes the arrangement, its Undo and Redo, or anything that's saved, and gives away no reading.
+8. Wherever an arrangement wraps, each row starts at the left, and an arrow leads from the end of one row to the start of the next. No position is drawn like that.
+9. When some readings are out of sight, the bubble says so with a button that shows them all. The list of readings doesn't move the sheet.
 
 The brief left these open, and this is how they were decided:
 
@@ -28,14 +32,8 @@ The brief left these open, and this is how they were decided:
 - Beside says BESIDE, and is drawn as two pieces on a bench. Pieces that stand apart aren't a group, and are just read from left to right.
 - A on B and A over B can also be read as B UNDER A, and beside goes both ways. Robin puts in the spaces, in every way that makes known words.
 - Only a tile has an inside, so what's put in a group goes into the group's first tile.
-- So that every reading can be listed and tiles don't shrink without end, a move is refused if it would make more than 16 tiles, 256 spellings or 500 readings, or put a tile inside more than three others. A spelling counts twice if it can be reached in two ways, as that of a star beside a star can. The long lists of readings scroll.
+- So that every reading can be listed and tiles don't shrink without end, a move is refused if it would make more than 16 tiles, 256 spellings or 500 readings, or put a tile inside more than three others. A spelling counts twice if it can be reached in two ways, as that of a star beside a star can.
 - A typed message's punctuation isn't spelled, so I'LL is ILL. A sign that stands for a word, such as &, is refused.
-
-## Open questions
-
-1. **Should a typed message be refused if its known arrangement can't be laid from the left?** The limit on readings applies after every move. "Teacup can cannot on nests pink in ears" has 385 readings, but 505 before its last tile, so that move is refused, and nothing tells the player that it can be laid from the right. Such a message is accepted for now, since searches found none that couldn't be laid in some order. That isn't proved.
-2. **Should a typed message be offered with more tiles when its cheapest arrangements break a limit?** "Singing in winter" takes seven tiles with four levels of "in", and is refused, though nine tiles can say it. Accepting it would change the golden heart from the fewest tiles to the fewest that the sheet can hold.
-3. **Should small tiles be refused, or be possible to enlarge?** The limit on depth doesn't keep every tile readable. In a window of 1280 by 800, a tile inside three others is about 10 pixels wide, and one in a tall group there can be under 3. A friend who's sent that as a riddle has only the picture to go by. The story's known arrangements go no deeper than two.
 
 ## What's proved
 
