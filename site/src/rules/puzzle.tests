@@ -1,6 +1,7 @@
 import ./board { Refusal }
 import ./helpers { line }
 import ./pieces { Position, join }
+import ./progress { prize_for }
 import ./story { scenes }
 import ./vocabulary { all_words }
 
@@ -98,6 +99,20 @@ test "a message isn't too tangled if another arrangement is just as cheap, and f
     board = Board.of(line(fitting), 16)
     puzzle = Puzzle(words_of(message))
     expect puzzle.is_solved_by(board.line) and puzzle.fewest_tiles() == board.tiles_used()
+  }
+}
+
+test "a message whose cheapest arrangements are too deep is offered with more tiles" {
+  for (message, fitting) in [
+    ("singing in wine", "(((S in G) in G) in W) I N E"),
+    ("singing in winter", "(((S in G) in G) in W) I N T E R"),
+    ("singing in winter", "(S in G) I N ((G in W) in T) E R"),
+    ("thinking in winter", "T (((H in K) in G) in W) I N T E R"),
+    ("singing in spring", "(((S in G) in G) in S) P ring"),
+  ] {
+    board = Board.of(line(fitting), 16)
+    puzzle = Puzzle(words_of(message))
+    expect puzzle.allowance == board.tiles_used() and prize_for(puzzle, board.line) == :golden
   }
 }
 

@@ -42,3 +42,22 @@ test "a story's message, as one's own, leaves the story alone" {
   expect laid(tab).is_empty()
   expect tab.attribute("Message 1", "data-prize") == "unsolved"
 }
+
+test "a message that takes more tiles than its deepest arrangement still has a golden heart" {
+  tab = open_own_words()
+  ask_for(tab, "Singing in wine")
+  expect text_of(tab, ".verdict") == "Spell 13 letters with 7 tiles."
+  play(tab, "S G in G in W in I N E")
+  expect text_of(tab, ".verdict") == "Said with 7 tiles. That's a golden heart!"
+
+  tab.click("New message")
+  ask_for(tab, "Singing in winter")
+  expect text_of(tab, ".verdict") == "Spell 15 letters with 9 tiles."
+  play(tab, "S G in G in W in T in")
+  expect text_of(tab, ".refusal") == "A tile inside more than 3 others would be too small to read."
+  play(tab, "E R")
+  tab.click(css("#piece-0"))
+  play(tab, "I N")
+  tab.reload()
+  expect text_of(tab, ".verdict") == "Said with 9 tiles. That's a golden heart!"
+}
