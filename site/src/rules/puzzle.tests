@@ -156,6 +156,28 @@ test "whatever a sheet says with the fewest tiles can be made a puzzle" (steps: 
   }
 }
 
+// Each step groups the last piece with a new tile. If the sheet refuses that, the player spells the
+// position out instead.
+test "whatever a sheet says can be made a puzzle, with no more tiles" (steps: [(u8, u8); 7]) {
+  var board = Board.of(line("A"), 16)
+  for (pick, grouping) in steps {
+    tile = wordy[Int(pick) % wordy.size]
+    position = groupings[Int(grouping) % groupings.size] else Position.inside
+    last = board.line.size - 1
+    grouped = board.line[..last] + [join(board.line[last], position, tile)]
+    spelled_out = position.word.bytes.flat_map(letter => line("{Char(letter)}"))
+    board = Board.of(grouped, 16) catch _ {
+      Board.of(board.line + spelled_out + [tile], 16) catch _ { continue }
+    }
+
+    for message in readings(board.line).first_items(2) {
+      puzzle = Puzzle(message)
+      expect puzzle.allowance <= board.tiles_used()
+      expect puzzle.parts.map(part => part.letters).join("") == message.join("")
+    }
+  }
+}
+
 test "a phrase makes a puzzle unless it's too long" (picks: [u16; 3]) {
   message = picks.map(pick => all_words[Int(pick) % all_words.size])
   puzzle = Puzzle(message) catch e {
