@@ -44,9 +44,9 @@ The claims are in site/src/rules. They're about calls that return, so they don't
 - **A message counts as said exactly when** it's one of the readings and the tiles are within the allowance (puzzle.stet).
 - **No board breaks a limit,** even one from a link or from saved data (board.stet). The limits are its allowance, 16 tiles, 256 spellings, 500 readings and three levels of "in". An arrangement that's within them all is never refused, and the counts that they go by are exact.
 - **A refused move changes nothing,** and moving, grouping and ungrouping don't change the number of tiles (moves.stet). Which moves make sense, and where a piece lands, are only tested.
-- **Every puzzle has a known arrangement that says its message, and is within its allowance and all the other limits** (puzzle.stet). That holds because the solver's answer is checked each time a puzzle is made. If it breaks a limit, one other arrangement of the same cost is tried before the message is refused, and one that said something else would be a panic. The proof is about the finished arrangement, and not the moves that lead to it.
-- **No arrangement says a puzzle's message with fewer tiles than the known one,** however it's grouped (solver.stet, runs.stet).
-- **A heart is won exactly by a solution, and a golden heart exactly by one that nothing beats** (progress.stet). A saved heart has to be a solution too, whatever text was saved.
+- **Every puzzle has a known arrangement that says its message, and is within its allowance and all the other limits** (puzzle.stet). That holds because the solver's answer is checked each time a puzzle is made. If it breaks a limit, the simplest arrangement that isn't too deep is tried, and one that said something else would be a panic. The proof is about the finished arrangement, and not the moves that lead to it.
+- **No arrangement says a puzzle's message with fewer tiles than the known one, unless it has a tile inside more than three others** (untangling.stet, runs.stet). A message is called too long only if every arrangement within that depth takes over 16 tiles.
+- **A heart is won exactly by a solution, and a golden heart exactly by one that nothing the sheet can hold beats** (progress.stet). A saved heart has to be a solution too, whatever text was saved.
 - **Keeping a try never makes a saved best worse.** After a solution, the best is at least as cheap as that one. The other messages' bests are left alone, and none of the other methods of Progress changes any. The proof stops at the Progress value, so the page's passing each move to it, and the browser's keeping it, are only tested.
 - **A riddle holds no words that its tiles don't say** (riddle.stet), and keeps the sender's message if they do say it. Turning that into a link is only tested.
 - **A board's text reads back as the same arrangement** (notation.stet), which is how drafts and bests are kept.
@@ -55,7 +55,7 @@ The claims are in site/src/rules. They're about calls that return, so they don't
 
 - That the known words are those in words.txt, and that each drawing is read by the names that the tray lists under it.
 - That a puzzle can be made, and its known arrangement laid out move by move, for the story's twelve messages, every single word and random phrases.
-- That a message isn't refused as too tangled when a sheet can say it with the fewest tiles (untangling.stet). That can still happen if both of the arrangements that are tried have over 500 readings.
+- That whatever a sheet can say is offered as a message, but for the limit on spellings and readings in rule 6.
 - That a move puts the right piece in the right place. Every way to place a piece in a line of up to six is compared with a plain model.
 - That the sheet on show is the one that's saved, and its allowance is the open message's. Both are checked after every event in the page tests (bench.stet).
 - Robin's answers, the hints, the keepsake's totals, links, and saving in the browser, including from two tabs.

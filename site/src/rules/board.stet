@@ -24,11 +24,18 @@ pub spec fn may_lay(line: [Piece], allowance: Int) -> Bool {
     and spelling_count(line) <= 256
     and count_readings(line) returns _
     and count_readings(line) <= 500
-    and line.all(piece => depths(piece).all(depth => depth <= 3))
+    and is_shallow(line)
+}
+
+// No tile is inside more than three others.
+pub spec fn is_shallow(line: [Piece]) -> Bool {
+  line.all(piece => depths(piece).all(depth => depth <= 3))
 }
 
 // For each tile in the piece, how many others it's inside.
-spec fn depths(piece: Piece) -> [Int] {
+pub spec fn depths(piece: Piece) -> [Int] {
+  claim result.has(0)
+
   match piece {
     :single(_) => [0]
     :inside(guest, _) => depths(guest).map(depth => depth + 1) + [0]

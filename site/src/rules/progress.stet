@@ -39,10 +39,12 @@ pub spec fn solves(line: [Piece], puzzle: Puzzle) -> Bool {
   is_reading(line, puzzle.message) and line_cost(line) <= puzzle.allowance
 }
 
-// No arrangement says the message with fewer tiles than this one has.
+// Nothing that the sheet can hold says the message with fewer tiles than this line has.
 pub spec fn is_unbeaten(line: [Piece], puzzle: Puzzle) -> Bool {
   every other: List<Piece> {
-    if is_reading(other, puzzle.message) { line_cost(line) <= line_cost(other) }
+    if may_lay(other, 16) and is_reading(other, puzzle.message) {
+      line_cost(line) <= line_cost(other)
+    }
   }
 }
 

@@ -1,10 +1,10 @@
 // A message to spell. A Puzzle can't be made without an arrangement that solves it.
 import unicode
-import ./board { Allowance, Board, may_lay }
+import ./board { Allowance, Board, is_shallow, max_tiles, may_lay }
 import ./pieces { Piece, line_cost, tile_count }
 import ./reading { Words, is_reading, letters_are_joined, readings }
 import ./runs { line_spells_a_run }
-import ./solver { Part }
+import ./solver { Part, count_tiles }
 import ./untangling { arrange_shallow, simplest_parts }
 import ./vocabulary { is_known }
 
@@ -17,45 +17,55 @@ pub type Puzzle {
 }
   claim is_reading(@known, @message)
   claim may_lay(@known, @allowance)
-  // No arrangement at all says the message with fewer tiles.
+  // Only an arrangement that's too deep can say the message with fewer tiles.
   claim every line: List<Piece> {
-    if is_reading(line, @message) { line_cost(@known) <= line_cost(line) }
+    if is_reading(line, @message) and is_shallow(line) { line_cost(@known) <= line_cost(line) }
   }
 
 pub type Unspellable = blank | unknown_word(Text) | too_long | too_tangled
 
 // The allowance is what the known arrangement costs, and `spare` tiles more.
-pub fn Puzzle.new(message: [Text], spare: Int = 0) -> Puzzle {
+pub fn Puzzle.new(message: [Text], spare: Size = 0) -> Puzzle {
   claim if succeeds {
     result.message == message and result.allowance == line_cost(result.known) + spare
+  }
+
+  // A message is only too long if nothing that's shallow enough says it with few enough tiles.
+  claim if fails Unspellable.too_long {
+    every line: List<Piece> {
+      if is_reading(line, message) and is_shallow(line) { line_cost(line) + spare > 16 }
+    }
   }
 
   if message.first_where(word => not is_known(word)) is some(word) {
     fail Unspellable.unknown_word(word)
   }
 
-  var parts = solver.cheapest_parts(message.join("")) else fail Unspellable.blank
-  proposed = solver.arrange(parts)
+  simplest = simplest_parts(message.join("")) else fail Unspellable.blank
   prove every line: List<Piece> {
-    if is_reading(line, message) { line_cost(proposed) <= line_cost(line) }
+    if is_reading(line, message) and is_shallow(line) { count_tiles(simplest) <= line_cost(line) }
   } by {
     letters_are_joined(message)
     if line.size > 0 { line_spells_a_run(line, message.join("")) }
   }
 
-  allowance = Allowance.of(tile_count(proposed) + spare) else fail Unspellable.too_long
-  known = Board.of(proposed, allowance) catch _ {
-    // Another arrangement that's just as cheap may be within the limits.
-    parts = simplest_parts(message.join("")) else fail Unspellable.too_tangled
-    simpler = arrange_shallow(parts)
-    if tile_count(simpler) != tile_count(proposed) { fail Unspellable.too_tangled }
+  fewest = count_tiles(simplest)
+  if fewest + spare > max_tiles { fail Unspellable.too_long }
 
-    Board.of(simpler, allowance) catch _ { fail Unspellable.too_tangled }
+  // The solver's arrangement is preferred, since it reaches for a position before it spells one
+  // out.
+  var parts = solver.cheapest_parts(message.join("")) else panic("the solver found nothing")
+  known = Board.of(solver.arrange(parts), fewest) catch _ {
+    parts = simplest
+    Board.of(arrange_shallow(parts), fewest) catch reason {
+      if reason is not :too_many_readings { panic("the simplest arrangement doesn't fit") }
+      fail Unspellable.too_tangled
+    }
   }
 
   if not readings(known.line).has(message) { panic("the solver's arrangement says something else") }
 
-  Puzzle { message, allowance, known: known.line, parts }
+  Puzzle { message, allowance: fewest + spare, known: known.line, parts }
 }
 
 pub fn Puzzle.text(self) -> Text { @message.join(" ") }

@@ -85,7 +85,7 @@ test "an arrangement that has too many readings part of the way can be laid in a
 test "a message is refused if its arrangement would break any of the limits" {
   expect Puzzle(words_of("you ".repeat(8))).fewest_tiles() == 8
   expect Puzzle(words_of("a in a in a in a")).fewest_tiles() == 4
-  expect Puzzle(words_of("a in a in a in a in a")) fails Unspellable.too_tangled
+  expect Puzzle(words_of("a in a in a in a in a")).fewest_tiles() == 7
   expect Puzzle(words_of("ant in ant in ant in sun ".repeat(2))).fewest_tiles() == 8
   expect Puzzle(words_of("ant in ant in ant in sun ".repeat(3))) fails Unspellable.too_tangled
 }
@@ -116,6 +116,12 @@ test "a message whose cheapest arrangements are too deep is offered with more ti
   }
 }
 
+test "the tiles that keep a message shallow count toward the sixteen" {
+  // Each of these has a deep arrangement with two tiles fewer.
+  expect Puzzle(words_of("singing in winter happy me")).allowance == 16
+  expect Puzzle(words_of("singing in winter happy day")) fails Unspellable.too_long
+}
+
 test "the second try keeps to the limit on spellings too, and is never dearer" {
   // The ewes and the ONs make 64 spellings, and the TINs need two cans if they're not to be too
   // deep.
@@ -124,8 +130,10 @@ test "the second try keeps to the limit on spellings too, and is never dearer" {
   expect puzzle.fewest_tiles() == 14 and puzzle.hints().size == puzzle.letter_count()
   expect Puzzle(words_of("you {message}")) fails Unspellable.too_tangled
 
-  // This fits only with two tiles more than its cheapest arrangement has.
-  expect Puzzle(words_of("singing in winter"), spare: 2) fails Unspellable.too_tangled
+  // Spare tiles are added to the fewest that fit, and aren't spent on fitting.
+  spared = Puzzle(words_of("singing in winter"), spare: 2)
+  expect spared.fewest_tiles() == 9 and spared.allowance == 11
+  expect Puzzle(words_of("you {message}"), spare: 1) fails Unspellable.too_tangled
 }
 
 // These make words in most positions, and a can says TIN just as a T in something does.
@@ -156,9 +164,25 @@ test "whatever a sheet says with the fewest tiles can be made a puzzle" (steps: 
   }
 }
 
+// This is the one reason that README.md gives for refusing a message of up to sixteen tiles.
+fn expect_too_many_readings(message: [Text]) {
+  tried = arrange_shallow(simplest_parts(message.join("")) else panic("nothing was found"))
+  expect readings(tried).has(message)
+  expect Board.of(tried, 16) fails Refusal.too_many_readings
+}
+
+test "a message is refused if its fewest tiles have too many spellings, though more tiles fit" {
+  message = words_of("you ".repeat(9))
+  expect readings(Board.of(line("{"ewe ".repeat(8)} Y O U"), 16).line).has(message)
+  expect Puzzle(message) fails Unspellable.too_tangled
+  expect_too_many_readings(message)
+}
+
 // Each step groups the last piece with a new tile. If the sheet refuses that, the player spells the
 // position out instead.
-test "whatever a sheet says can be made a puzzle, with no more tiles" (steps: [(u8, u8); 7]) {
+test "whatever a sheet says is offered with no more tiles, unless it has too many readings" (
+  steps: [(u8, u8); 7],
+) {
   var board = Board.of(line("A"), 16)
   for (pick, grouping) in steps {
     tile = wordy[Int(pick) % wordy.size]
@@ -171,7 +195,12 @@ test "whatever a sheet says can be made a puzzle, with no more tiles" (steps: [(
     }
 
     for message in readings(board.line).first_items(2) {
-      puzzle = Puzzle(message)
+      puzzle = Puzzle(message) catch reason {
+        expect reason is :too_tangled
+        expect_too_many_readings(message)
+        continue
+      }
+
       expect puzzle.allowance <= board.tiles_used()
       expect puzzle.parts.map(part => part.letters).join("") == message.join("")
     }

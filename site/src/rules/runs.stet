@@ -1,5 +1,7 @@
-// Why the solver can ignore how tiles are grouped. However an arrangement is nested, what it spells
-// is a run of its tiles' names, with at most one position between each two. None of this is built.
+// Why the search can ignore how tiles are grouped. If no tile is inside more than three others,
+// what an arrangement spells is a run of its tiles' names, with at most one position between each
+// two, and at most three INs in a row. None of this is built.
+import ./board { depths, is_shallow }
 import ./pieces { Piece, Position, cost, line_cost }
 import ./spelling { can_spell, line_can_spell }
 import ./tiles { Tile }
@@ -17,109 +19,136 @@ pub spec fn is_joint(letters: [u8]) -> Bool {
   letters.is_empty() or any position: Position { letters == position.word }
 }
 
-pub spec fn is_run(letters: [u8], tiles: Int) -> Bool {
-  decreases max(tiles, 0)
-  claim if result { 1 <= tiles <= letters.size }
+// A run's depth is how many INs in a row have come just before it.
+pub spec fn depth_after(joint: [u8], depth: Int) -> Int {
+  if joint == "IN" { depth + 1 } else { 0 }
+}
 
+pub spec fn is_run(letters: [u8], tiles: Int, depth: Int) -> Bool {
+  decreases max(tiles, 0)
+  claim if result { 1 <= tiles <= letters.size and depth <= 3 }
+
+  if depth > 3 { return false }
   if tiles <= 1 { return tiles == 1 and is_name(letters) }
   any end in 0..=letters.size {
     any next in end..=letters.size {
       is_name(letters[..end])
         and is_joint(letters[end..next])
-        and is_run(letters[next..], tiles - 1)
+        and is_run(letters[next..], tiles - 1, depth_after(letters[end..next], depth))
     }
   }
 }
 
 // After a name, `tiles` more tiles can spell what's left.
-pub spec fn can_finish(left: [u8], tiles: Int) -> Bool {
+pub spec fn can_finish(left: [u8], tiles: Int, depth: Int) -> Bool {
   if tiles == 0 { return left.is_empty() }
-  any next in 0..=left.size { is_joint(left[..next]) and is_run(left[next..], tiles) }
+  any next in 0..=left.size {
+    is_joint(left[..next]) and is_run(left[next..], tiles, depth_after(left[..next], depth))
+  }
 }
 
-pub proof fn run_starts_with_a_name(letters: [u8], tiles: Int) {
-  require is_run(letters, tiles)
+pub proof fn run_starts_with_a_name(letters: [u8], tiles: Int, depth: Int) {
+  require is_run(letters, tiles, depth)
   claim any end in 0..=letters.size {
-    is_name(letters[..end]) and can_finish(letters[end..], tiles - 1)
+    is_name(letters[..end]) and can_finish(letters[end..], tiles - 1, depth)
   }
 }
 
 pub proof fn line_spells_a_run(line: [Piece], letters: [u8]) {
-  require line.size > 0 and line_can_spell(line, letters)
-  claim is_run(letters, line_cost(line))
+  require line.size > 0 and is_shallow(line) and line_can_spell(line, letters)
+  claim is_run(letters, line_cost(line), 0)
+
+  line_starts_a_run(line, letters, "", 0)
+}
+
+// What's left can follow a piece that ends with up to this many INs in a row.
+spec fn can_follow(left: [u8], tiles: Int, deepest: Int) -> Bool {
+  every depth in 0..=deepest { can_finish(left, tiles, depth) }
+}
+
+proof fn line_starts_a_run(line: [Piece], letters: [u8], left: [u8], tiles: Int) {
+  require line.size > 0 and is_shallow(line) and line_can_spell(line, letters)
+  require can_follow(left, tiles, 3)
+  claim is_run(letters + left, line_cost(line) + tiles, 0)
 
   (earlier, last) = (line[..line.size - 1], line[line.size - 1])
   prove every a: Text, b: Text {
-    if line_can_spell(earlier, a) and can_spell(last, b) { is_run(a + b, line_cost(line)) }
+    if line_can_spell(earlier, a) and can_spell(last, b) {
+      is_run(a + b + left, line_cost(line) + tiles, 0)
+    }
   } by {
-    piece_spells_a_run(last, b)
+    piece_starts_a_run(last, b, left, tiles, 3)
     if earlier.size > 0 {
-      line_spells_a_run(earlier, a)
-      runs_join(a, line_cost(earlier), "", b, cost(last))
+      run_can_follow("", b + left, cost(last) + tiles)
+      line_starts_a_run(earlier, a, b + left, cost(last) + tiles)
     }
   }
 }
 
-proof fn piece_spells_a_run(piece: Piece, letters: [u8]) {
-  require can_spell(piece, letters)
-  claim is_run(letters, cost(piece))
+proof fn piece_starts_a_run(piece: Piece, letters: [u8], left: [u8], tiles: Int, deepest: Int) {
+  require can_spell(piece, letters) and depths(piece).all(depth => depth <= deepest)
+  require deepest <= 3 and can_follow(left, tiles, deepest)
+  claim is_run(letters + left, cost(piece) + tiles, 0)
 
   match piece {
-    :single(_) => {}
+    :single(_) => name_starts_a_run(letters, left, tiles, 0)
     :inside(guest, host) => {
       prove every a: Text {
         every name in host.names() {
-          if can_spell(guest, a) { is_run(a + "IN" + name, cost(piece)) }
+          if can_spell(guest, a) { is_run(a + "IN" + name + left, cost(piece) + tiles, 0) }
         }
       } by {
-        piece_spells_a_run(guest, a)
-        runs_join(a, cost(guest), "IN", name, 1)
+        host_can_follow(name, left, tiles, deepest)
+        piece_starts_a_run(guest, a, "IN" + name + left, tiles + 1, deepest - 1)
       }
     }
     :pair(first, _, second) => {
       prove every a: Text, b: Text, position: Position {
-        if can_spell(first, a) and can_spell(second, b) {
-          is_run(a + position.word + b, cost(piece)) and is_run(b + position.word + a, cost(piece))
+        if can_spell(first, a) and can_spell(second, b) and position is not :inside {
+          is_run(a + position.word + b + left, cost(piece) + tiles, 0)
+            and is_run(b + position.word + a + left, cost(piece) + tiles, 0)
         }
       } by {
-        piece_spells_a_run(first, a)
-        piece_spells_a_run(second, b)
-        runs_join(a, cost(first), position.word, b, cost(second))
-        runs_join(b, cost(second), position.word, a, cost(first))
+        piece_starts_a_run(second, b, left, tiles, deepest)
+        run_can_follow(position.word, b + left, cost(second) + tiles)
+        piece_starts_a_run(first, a, position.word + b + left, cost(second) + tiles, deepest)
+
+        // And the same, read from the other piece.
+        piece_starts_a_run(first, a, left, tiles, deepest)
+        run_can_follow(position.word, a + left, cost(first) + tiles)
+        piece_starts_a_run(second, b, position.word + a + left, cost(first) + tiles, deepest)
       }
     }
   }
 }
 
-proof fn runs_join(a: [u8], a_tiles: Int, joint: [u8], b: [u8], b_tiles: Int) {
-  require is_run(a, a_tiles) and is_joint(joint) and is_run(b, b_tiles)
-  decreases a_tiles
-  claim is_run(a + joint + b, a_tiles + b_tiles)
+proof fn name_starts_a_run(name: [u8], left: [u8], tiles: Int, depth: Int) {
+  require is_name(name) and can_finish(left, tiles, depth) and depth <= 3
+  claim is_run(name + left, tiles + 1, depth)
 
-  if a_tiles == 1 {
-    run_grows(a, joint, b, b_tiles)
-  } else {
-    prove every end in 0..=a.size {
-      every next in end..=a.size {
-        if is_name(a[..end]) and is_joint(a[end..next]) and is_run(a[next..], a_tiles - 1) {
-          is_run(a + joint + b, a_tiles + b_tiles)
-        }
-      }
-    } by {
-      // Join what follows the first name.
-      runs_join(a[next..], a_tiles - 1, joint, b, b_tiles)
-
-      // Then put that name back in front.
-      run_grows(a[..end], a[end..next], a[next..] + joint + b, a_tiles - 1 + b_tiles)
-    }
+  whole = name + left
+  prove whole[..name.size] == name
+  prove every next in 0..=left.size {
+    whole[name.size..name.size + next] == left[..next] and whole[name.size + next..] == left[next..]
   }
 }
 
-proof fn run_grows(name: [u8], joint: [u8], rest: [u8], tiles: Int) {
-  require is_name(name) and is_joint(joint) and is_run(rest, tiles)
-  claim is_run(name + joint + rest, tiles + 1)
+// Any joint but IN starts the count again.
+proof fn run_can_follow(joint: [u8], run: [u8], tiles: Int) {
+  require is_joint(joint) and joint != "IN" and is_run(run, tiles, 0)
+  claim can_follow(joint + run, tiles, 3)
 
-  whole = name + joint + rest
-  (end, next) = (name.size, name.size + joint.size)
-  prove whole[..end] == name and whole[end..next] == joint and whole[next..] == rest
+  prove (joint + run)[..joint.size] == joint and (joint + run)[joint.size..] == run
+}
+
+// A host takes up one level of depth.
+proof fn host_can_follow(name: [u8], left: [u8], tiles: Int, deepest: Int) {
+  require is_name(name) and can_follow(left, tiles, deepest) and deepest <= 3
+  claim can_follow("IN" + name + left, tiles + 1, deepest - 1)
+
+  whole = "IN" + name + left
+  prove whole[..2] == Position.inside.word and whole[2..] == name + left
+  prove every depth in 0..deepest { can_finish(whole, tiles + 1, depth) } by {
+    name_starts_a_run(name, left, tiles, depth + 1)
+  }
 }

@@ -13,7 +13,7 @@ pub data Scene {
   hour: Hour,
   message: Text,
   // How many more tiles are allowed than the known arrangement takes.
-  spare: Int = 0,
+  spare: Size = 0,
   // What's happening, and what the player needs to know.
   setting: Text,
   // What Robin says on reading the message.
