@@ -1,5 +1,5 @@
 import test_tabs { css }
-import ./playing { laid, open_own_words, play, text_of }
+import ./playing { ask_for, laid, open_own_words, play, text_of }
 
 with test_tabs
 
@@ -58,6 +58,28 @@ test "a refused move is explained, and changes nothing" {
   expect text_of(tab, ".refusal") == "A tile inside more than 3 others would be too small to read."
   tab.click("Undo")
   expect laid(tab) == ["((A in B) in C) in D"] and text_of(tab, ".refusal") == ""
+}
+
+const try_another_order = "That could be read in too many ways for Robin to list them all. "
+  + "Laying or grouping the pieces in another order may work."
+
+test "a refusal for too many readings suggests another order, which then works" {
+  tab = open_own_words()
+  ask_for(tab, "Teacup can cannot on nests pink in ears")
+  expect text_of(tab, "#tiles-left") == "11 of 11 tiles left"
+  play(tab, "cup cup can can knot nest on S P K in ear in")
+  expect laid(tab)[6..] == ["P in K", "ear"] and text_of(tab, ".refusal") == try_another_order
+
+  play(tab, "S")
+  tab.click(css("#piece-7"))
+  play(tab, "in")
+  expect text_of(tab, ".verdict") == "Said with 11 tiles. That's a golden heart!"
+}
+
+test "a refusal for too many spellings suggests another order too" {
+  tab = open_own_words()
+  play(tab, "Q {"bee ".repeat(9)}")
+  expect laid(tab).size == 9 and text_of(tab, ".refusal") == try_another_order
 }
 
 // Each drawing, and the names that are listed under it.

@@ -71,7 +71,8 @@ view Purse() {
 fn explain(refusal: Refusal) -> Text {
   match refusal {
     :out_of_tiles => "You can't afford another tile. Remove one, and let a position do its work."
-    :too_many_readings => "That could be read in too many ways for Robin to list them all."
+    :too_many_readings => 
+      "That could be read in too many ways for Robin to list them all. Laying or grouping the pieces in another order may work."
     :too_deep => "A tile inside more than {max_nesting} others would be too small to read."
     :impossible => ""
   }
