@@ -1,5 +1,6 @@
 // What the page tests do and look at.
-import test_tabs { BrowserTab, css, open_tab }
+import codec
+import test_tabs { BrowserTab, css, open_blank_tab, open_tab, wait }
 
 pub fn open_own_words() -> BrowserTab {
   tab = open_tab("/")
@@ -27,3 +28,12 @@ pub fn laid(tab: BrowserTab) -> List<Text> {
 }
 
 pub fn text_of(tab: BrowserTab, selector: Str) -> Text { tab.texts(css(selector)).join(" | ") }
+
+// A friend's tab, in a window of this width, on a link to this arrangement.
+pub fn open_riddle(arrangement: Str, width: Int) -> BrowserTab {
+  tab = open_blank_tab(browser: "friend")
+  tab.resize(width, 800)
+  tab.visit("/?riddle={codec.base64_url("{arrangement}:")}")
+  wait(1s)
+  tab
+}

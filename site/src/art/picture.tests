@@ -1,5 +1,5 @@
-import test_tabs { BrowserTab, css }
-import ../playing { open_own_words, play }
+import test_tabs { BoundingBox, BrowserTab, css, wait }
+import ../playing { open_own_words, open_riddle, play, text_of }
 
 with test_tabs
 
@@ -30,4 +30,68 @@ test "each tile shows its own letter" {
   play(tab, "L T in")
   expect tab.attribute(css(".piece [data-tile=L] .letter"), "d") == "M14 0V100H92"
   expect tab.attribute(css(".piece [data-tile=T] .letter"), "d") == "M2 0H98M50 0V100"
+}
+
+// The pictures of the pieces in some part of the page, a row at a time.
+fn rows_in(tab: BrowserTab, place: Str) -> List<List<BoundingBox>> {
+  var rows = List<List<BoundingBox>>(), bottom = -1.0e9
+  for box in tab.bounding_boxes(css("{place} .picture")) {
+    if box.y >= bottom { rows.push([]) }
+    rows[rows.size - 1].push(box)
+    bottom = max(bottom, box.y + box.height)
+  }
+
+  rows
+}
+
+// Each row starts at one left edge, with an arrow in the space above it. There's no other arrow.
+fn expect_one_line(tab: BrowserTab, place: Str) {
+  rows = rows_in(tab, place)
+  expect rows.all(row => (row[0].x - rows[0][0].x).abs() < 0.5)
+
+  arrows = arrows_in(tab, place)
+  expect arrows.size == rows.size - 1
+  for at, arrow in arrows {
+    expect rows[at].all(box => box.y + box.height <= arrow.y)
+    expect rows[at + 1].all(box => arrow.y + arrow.height <= box.y)
+
+    last = rows[at][rows[at].size - 1]
+    expect arrow.x <= rows[at + 1][0].x + 0.5 and arrow.x + arrow.width >= last.x + last.width - 0.5
+  }
+}
+
+// Arrows that lie on one another count once, and one that's above the top row is cut off.
+fn arrows_in(tab: BrowserTab, place: Str) -> List<BoundingBox> {
+  var arrows = List<BoundingBox>()
+  if tab.count(css("{place} .turn")) == 0 { return arrows }
+
+  top = tab.bounding_box(css("{place} .rows")).y
+  for box in tab.bounding_boxes(css("{place} .turn")) {
+    if box.y + box.height > top - 9.0 and not arrows.has(box) { arrows.push(box) }
+  }
+
+  arrows
+}
+
+test "a line that wraps on a phone goes on as writing does" {
+  tab = open_own_words()
+  tab.resize(390, 800)
+  play(tab, "W I L L ewe M A R R Y M E")
+  tab.click("Share")
+  wait(1s)
+  friend = open_riddle("W I L L ewe M A R R Y M E", 390)
+  for (viewer, place) in [(tab, "#sheet"), (tab, "dialog"), (friend, "dialog")] {
+    expect rows_in(viewer, place).size > 1
+    expect_one_line(viewer, place)
+  }
+
+  friend.click("Ask Robin")
+  expect text_of(friend, "dialog .reading, dialog .others b")
+    == "“WILL EWE MARRY ME” | WILL YOU MARRY ME"
+}
+
+test "a last piece that drops to a second row doesn't sit under the middle of the first" {
+  friend = open_riddle("(((S in G) in G) in S) P ring", 390)
+  expect rows_in(friend, "dialog").map(row => row.size) == [2, 1]
+  expect_one_line(friend, "dialog")
 }
