@@ -37,3 +37,14 @@ pub fn open_riddle(arrangement: Str, width: Int) -> BrowserTab {
   wait(1s)
   tab
 }
+
+// Own words with no message, in a window of this width, with this arrangement already laid.
+pub fn open_sheet(arrangement: Str, width: Int) -> BrowserTab {
+  tab = open_blank_tab()
+  tab.resize(width, 800)
+  tab.visit("/")
+  tab.store(:local, "proposal-in-pieces", "\{\"scene\": null, \"drafts\": \{\"own:\": \"{arrangement}\"}}")
+  tab.reload()
+  wait(1s)
+  tab
+}

@@ -1,5 +1,6 @@
-import test_tabs { BoundingBox, BrowserTab, css, wait }
-import ../playing { open_own_words, open_riddle, play, text_of }
+import random
+import test_tabs { BoundingBox, BrowserTab, css, open_tab, wait }
+import ../playing { open_own_words, open_riddle, open_sheet, play, text_of }
 
 with test_tabs
 
@@ -94,4 +95,46 @@ test "a last piece that drops to a second row doesn't sit under the middle of th
   friend = open_riddle("(((S in G) in G) in S) P ring", 390)
   expect rows_in(friend, "dialog").map(row => row.size) == [2, 1]
   expect_one_line(friend, "dialog")
+}
+
+// These have different shapes, and any four of them can be read and are within the limits.
+const shapes: List<Text> = [
+  "A I",
+  "hat",
+  "(W in G)",
+  "(moon over star)",
+  "((A on A) beside sun)",
+  "(((S in G) in G) in A)",
+]
+
+test "any arrangement is one line, in a window of any width" {
+  set_time_limit(120s)
+  var rng = random.new(each(1, 2, 3, 4))
+  arrangement = List.filled_by(4, _ => shapes[rng.below(shapes.size)]).join(" ")
+  (tab, friend) = (open_sheet(arrangement, 1280), open_riddle(arrangement, 1280))
+  tab.click("Share")
+  for width in [1280, 640 + rng.below(300), 400 + rng.below(240), 390, 320] {
+    for (viewer, place) in [(tab, "#sheet"), (tab, "dialog"), (friend, "dialog")] {
+      viewer.resize(width, 800)
+      wait(1s)
+      expect_one_line(viewer, place)
+    }
+  }
+}
+
+test "the known arrangement and the keepsake are each one line too" {
+  tab = open_tab("/")
+  tab.resize(390, 800)
+  for button in ["Message 12", "Hint", "Show me"] { tab.click(button) }
+
+  wait(1s)
+  expect rows_in(tab, "dialog").size > 1
+  expect_one_line(tab, "dialog")
+
+  tab.click("Close")
+  play(tab, "M A R R Y M E star under S S in P ring")
+  tab.click("Ever after")
+  wait(1s)
+  expect rows_in(tab, ".entries").size > 1
+  expect_one_line(tab, ".entries")
 }
