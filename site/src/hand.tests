@@ -1,5 +1,5 @@
 import test_tabs { BrowserTab, css, open_blank_tab, wait }
-import ./playing { laid, open_own_words, play, text_of }
+import ./playing { laid, open_own_words, open_sheet, play, text_of }
 
 with test_tabs
 
@@ -105,4 +105,25 @@ test "a piece in a wrapped line stays put when the pointer slips on it" {
   expect tab.is_visible(css(".held"))
   tab.pointer_up()
   expect laid(tab) == before
+}
+
+test "a drop lands in the same places in each row of a wrapped line" {
+  tab = open_sheet("A B C D E F G H I", 390)
+  before = laid(tab)
+  expect tab.bounding_box(css("#piece-7")).y > tab.bounding_box(css("#piece-6")).y
+
+  // The arrow between the rows doesn't get in the way of the positions there.
+  for (piece, x, y, position) in [(1, 17, 50, "under"), (8, 17, -18, "on"), (7, -8, 17, "beside")] {
+    carry(tab, "#piece-3", piece, x, y)
+    tab.pointer_up()
+    expect laid(tab).has("D {position} {before[piece]}")
+    tab.click("Undo")
+    wait(1s)
+  }
+
+  tab.point_at(css("#piece-0"), 10, 10)
+  tab.pointer_down()
+  tab.point_at(css("#piece-8"), 200, 17)
+  tab.pointer_up()
+  expect laid(tab) == before[1..] + ["A"]
 }

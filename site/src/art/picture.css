@@ -8,7 +8,36 @@
   stroke-linejoin: round;
 }
 
-.strip { display: flex; flex-wrap: wrap; align-items: center; justify-content: center; gap: calc(var(--unit) / 3) }
+/* One row is centered, since it's no wider than its pieces. The clip leaves room for a focus ring. */
+.rows {
+  position: relative;
+  display: flex;
+  flex-wrap: wrap;
+  gap: 36px calc(var(--unit) * var(--spacing-tiles, 1 / 3));
+  width: fit-content;
+  max-width: 100%;
+  margin: auto;
+  clip-path: inset(-9px);
+}
+
+.place { display: flex; align-items: center; max-width: 100% }
+
+/* This takes its width from the rows, and its top from its place. */
+.turn {
+  position: absolute;
+  left: 0;
+  align-self: start;
+  width: 100%;
+  height: 18px;
+  translate: 0 -28px;
+  fill: none;
+  stroke: #8d7b76;
+  stroke-width: 2;
+  stroke-linecap: round;
+  stroke-linejoin: round;
+}
+
+.turn svg { overflow: visible }
 
 .edge { fill: #b98a52 }
 .face { fill: #f9e2b4; stroke: #b98a52; stroke-width: 2 }

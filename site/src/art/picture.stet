@@ -22,8 +22,26 @@ pub view Picture(piece: Piece) {
 
 // A whole arrangement, to look at.
 pub view Strip(line: [Piece]) {
-  <div class="strip">
-    for i, piece in line key i { <Picture piece={piece}/> }
+  <Rows class="strip">
+    for i, piece in line key i {
+      <Place><Picture piece={piece}/></Place>
+    }
+  </Rows>
+}
+
+// A line of Places, which wraps as writing does.
+pub view Rows(children: view(), ...div) {<div class="rows" ...>children()</div>}
+
+// Only the browser knows where a row will break, so every place draws the arrow that leads into its
+// row. Those of one row lie on one another, and the top row's are cut off.
+pub view Place(children: view()) {
+  <div class="place">
+    <svg class="turn" aria-hidden="true">
+      <svg x="100%"><path d="M-2 1Q-2 6 -10 6"/></svg>
+      <line x1="24" y1="6" x2="100%" y2="6" transform="translate(-10 0)"/>
+      <path d="M14 6Q7 6 7 16M2 11L7 16L12 11"/>
+    </svg>
+    children()
   </div>
 }
 

@@ -14,11 +14,8 @@
 .line {
   --unit: clamp(34px, min(98cqw / var(--span), var(--line-height) / var(--rise)), 84px);
   display: flex;
-  flex-wrap: wrap;
   align-items: center;
-  align-content: center;
   justify-content: center;
-  gap: 16px calc(var(--unit) * var(--spacing-tiles));
   min-width: 0;
   min-height: calc(var(--line-height) + 14px);
   outline: none;

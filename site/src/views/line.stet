@@ -1,6 +1,6 @@
 // The sheet that the pieces lie on.
 import ../art/layout { lay_out, tile_size }
-import ../art/picture { Picture }
+import ../art/picture { Picture, Place, Rows }
 import ../bench
 import ../hand
 import ../rules/board { Refusal, max_nesting }
@@ -29,9 +29,14 @@ pub view Sheet() {
       style.--rise={@tiles_high}
       style.--spacing-tiles={spacing}
     >
-      for index, piece in bench.line key index { <PieceButton index={index} piece={piece}/> }
       if bench.line.is_empty() {
         <p class="invitation">"Click or drag a tile from below to lay it here."</p>
+      } else {
+        <Rows>
+          for index, piece in bench.line key index {
+            <Place><PieceButton index={index} piece={piece}/></Place>
+          }
+        </Rows>
       }
     </div>
     <p class="refusal" role="alert">
