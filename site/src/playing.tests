@@ -43,7 +43,11 @@ pub fn open_sheet(arrangement: Str, width: Int) -> BrowserTab {
   tab = open_blank_tab()
   tab.resize(width, 800)
   tab.visit("/")
-  tab.store(:local, "proposal-in-pieces", "\{\"scene\": null, \"drafts\": \{\"own:\": \"{arrangement}\"}}")
+  tab.store(
+    :local,
+    "proposal-in-pieces",
+    "\{\"scene\": null, \"drafts\": \{\"own:\": \"{arrangement}\"}}",
+  )
   tab.reload()
   wait(1s)
   tab

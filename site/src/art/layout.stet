@@ -5,6 +5,9 @@ import ./letters { glyph }
 
 pub const tile_size = 100.0
 
+// The space between two pieces, in tiles.
+pub const spacing = 0.34
+
 const hover_gap = 46.0
 const bench_height = 26.0
 const outline_margin = 12.0
@@ -27,6 +30,26 @@ pub fn lay_out(piece: Piece) -> Layout {
     :inside(guest, host) => nested(lay_out(guest), host)
     :pair(first, pose, second) => paired(member(first), pose, member(second))
   }
+}
+
+// A whole arrangement in one row, with space round each piece.
+pub fn lay_out_line(line: [Piece]) -> Layout {
+  plans = line.map(lay_out)
+  gap = spacing * tile_size
+  tallest = plans.map(plan => plan.height).max() else 0.0
+  var whole = Layout { width: gap, height: tallest + 2.0 * gap, shapes: [] }
+  for plan in plans {
+    whole.add(plan, whole.width, (whole.height - plan.height) / 2.0)
+    whole.width += plan.width + gap
+  }
+
+  whole
+}
+
+// A host is never the smallest, since its guest is smaller.
+pub fn Layout.smallest_tile(self) -> Shape {
+  tiles = @shapes.filter(shape => shape.kind is :tile(_))
+  tiles.min_by(shape => shape.width) else panic("there are no tiles")
 }
 
 fn only(kind: Kind, width: F64, height: F64) -> Layout {

@@ -1,4 +1,4 @@
-import ../rules/helpers { piece }
+import ../rules/helpers { line, piece }
 import ../rules/pieces
 import ../rules/tiles { all_tiles }
 
@@ -48,4 +48,12 @@ test "every tile is drawn once, within the picture" (given: Piece) {
   expect layout.shapes.all(shape => is_within(shape, frame))
   expect layout.shapes.count(shape => shape.kind is :tile(_) | :host(_))
     == pieces.tile_count([given])
+}
+
+test "a line's pieces are in one row, in order and apart" {
+  layout = lay_out_line(line("(A on B) (C in D) E"))
+  (a, d, e) = (find(layout, 'A'), find(layout, 'D'), find(layout, 'E'))
+  expect (a.x, d.x, e.x, layout.width) == (34.0, 168.0, 402.0, 536.0)
+  expect (a.y, d.y, e.y, layout.height) == (34.0, 34.0, 84.0, 268.0)
+  expect layout.smallest_tile() == find(layout, 'C')
 }

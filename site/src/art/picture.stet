@@ -3,7 +3,7 @@ import ../rules/notation
 import ../rules/pieces { Piece }
 import ../rules/tiles { Tile }
 import ./drawings { Doodle }
-import ./layout { Shape, host_margin, lay_out, tile_size }
+import ./layout { Layout, Shape, host_margin, lay_out, tile_size }
 import ./letters { glyph }
 
 pub view Picture(piece: Piece) {
@@ -16,13 +16,17 @@ pub view Picture(piece: Piece) {
     role="img"
     aria-label={notation.describe(piece)}
   >
-    for i, shape in @plan.shapes key i { <ShapeView shape={shape}/> }
+    <Shapes plan={@plan}/>
   </svg>
+}
+
+pub view Shapes(plan: Layout) {
+  for i, shape in plan.shapes key i { <ShapeView shape={shape}/> }
 }
 
 // A whole arrangement, to look at.
 pub view Strip(line: [Piece]) {
-  <Rows class="strip">
+  <Rows>
     for i, piece in line key i {
       <Place><Picture piece={piece}/></Place>
     }
@@ -30,7 +34,7 @@ pub view Strip(line: [Piece]) {
 }
 
 // A line of Places, which wraps as writing does.
-pub view Rows(children: view(), ...div) {<div class="rows" ...>children()</div>}
+pub view Rows(children: view()) { <div class="rows">children()</div> }
 
 // Only the browser knows where a row will break, so every place draws the arrow that leads into its
 // row. Those of one row lie on one another, and the top row's are cut off.

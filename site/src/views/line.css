@@ -4,11 +4,13 @@
   display: grid;
   grid-template-rows: auto 1fr auto;
   min-width: 0;
-  padding: 0.6rem 1rem 0.3rem;
+  padding: 0.4rem 1rem 0.3rem;
   border-radius: 18px;
   background: var(--paper);
   box-shadow: 0 2px 0 #e6d5b8, 0 10px 24px #23301a40;
 }
+
+header { display: flex; align-items: center; justify-content: space-between; gap: 0.4rem }
 
 /* Tiles shrink to fit on one row, until they'd be too small to pick up. Then the line wraps. */
 .line {
@@ -53,7 +55,8 @@
 
 @media (width < 640px) {
   .sheet { padding-inline: 0.7rem }
-  .purse { font-size: 0.8rem }
-  .coins { gap: 2px }
+  header { margin: 0 0 0.4rem 52px }
+  .purse { flex-wrap: wrap; gap: 1px 0.6rem; font-size: 0.8rem }
+  .coins { flex-wrap: wrap; justify-content: end; gap: 2px }
   .coins i { width: 8px; height: 8px; border-radius: 2px }
 }

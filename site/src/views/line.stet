@@ -1,14 +1,12 @@
 // The sheet that the pieces lie on.
-import ../art/layout { lay_out, tile_size }
+import ../art/layout { lay_out, spacing, tile_size }
 import ../art/picture { Picture, Place, Rows }
 import ../bench
 import ../hand
 import ../rules/board { Refusal, max_nesting }
 import ../rules/notation
 import ../rules/pieces { Piece }
-
-// The space between two pieces, in tiles.
-const spacing = 0.34
+import ./closer { LookCloser }
 
 pub view Sheet() {
   live plans = bench.line.map(piece => lay_out(piece))
@@ -21,7 +19,10 @@ pub view Sheet() {
     id="sheet"
     aria-label="Your arrangement"
   >
-    <Purse/>
+    <header>
+      <LookCloser line={bench.line}/>
+      <Purse/>
+    </header>
     <div
       class="line"
       tabindex="-1"
@@ -76,8 +77,7 @@ view Purse() {
 fn explain(refusal: Refusal) -> Text {
   match refusal {
     :out_of_tiles => "You can't afford another tile. Remove one, and let a position do its work."
-    :too_many_readings => 
-      "That could be read in too many ways for Robin to list them all. Laying or grouping the pieces in another order may work."
+    :too_many_readings => "That could be read in too many ways for Robin to list them all. Laying or grouping the pieces in another order may work."
     :too_deep => "A tile inside more than {max_nesting} others would be too small to read."
     :impossible => ""
   }

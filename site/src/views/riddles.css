@@ -2,4 +2,4 @@ p { margin: 0 }
 .link-row { display: flex; gap: 0.5rem }
 .link-row input { flex: 1; min-width: 0 }
 .perch { grid-area: auto; overflow: clip }
-.perch + button, :global(.strip) + button { justify-self: center }
+.look, .look + button, .perch + button { justify-self: center }

@@ -9,6 +9,7 @@ import ../rules/reading { readings }
 import ../rules/riddle { Riddle }
 import ../rules/speech { speech }
 import ./bubble { Bubble }
+import ./closer { LookCloser }
 import ./panel { Panel }
 
 pub view SendRiddle(on.close) {
@@ -63,6 +64,7 @@ view Reveal(received: Riddle) {
 
   <p>"What does this say? Name each thing, and say where it is: a W in a G is WING."</p>
   <Strip line={received.line}/>
+  <div class="look"><LookCloser line={received.line}/></div>
   if @is_read {
     said = speech(received.line, received.message)
     <div class="perch">
