@@ -19,7 +19,8 @@ const hollow_share = 0.4
 // Air is the gap that tells "over" from "on", and a bench tells "beside" from the next in line.
 pub type Kind = tile(Tile) | host(Tile) | outline | air | bench
 
-pub data Shape { kind: Kind, x: F64 = 0.0, y: F64 = 0.0, width: F64, height: F64 }
+// The scale is how much a shape has shrunk by being inside other tiles.
+pub data Shape { kind: Kind, x: F64 = 0.0, y: F64 = 0.0, width: F64, height: F64, scale: F64 = 1.0 }
 
 // The shapes are in order from back to front.
 pub data Layout { width: F64, height: F64, shapes: List<Shape> }
@@ -136,6 +137,7 @@ fn Layout.add(edit self, part: Layout, x: F64, y: F64, scale: F64 = 1.0) {
       y: y + shape.y * scale,
       width: shape.width * scale,
       height: shape.height * scale,
+      scale: shape.scale * scale,
     })
   }
 }

@@ -56,10 +56,11 @@ view ShapeView(shape: Shape) {
       :host(tile) => <TileFace tile={tile} size={shape.width} is_host={true}/>
       :outline => <rect
         class="outline"
+        transform="scale({shape.scale})"
         x="2"
         y="2"
-        width={shape.width - 4.0}
-        height={shape.height - 4.0}
+        width={shape.width / shape.scale - 4.0}
+        height={shape.height / shape.scale - 4.0}
         rx="16"
       />
       :air => <path

@@ -81,6 +81,15 @@ test "each tile of a tall stack in three Gs can be seen, and Undo is as it was" 
   expect laid(tab).size == 2 and laid(tab)[1] == "G"
 }
 
+test "a small group's outline goes round its tiles, and isn't hidden behind them" {
+  tab = open_sheet("(((((A on B) on C) in G) in G) in G)", 1280)
+  tab.click("Look closer")
+  wait(1s)
+  (outline, seen) = (tab.bounding_box(css(".lens .outline")), faces(tab))
+  expect is_within(seen[3], outline) and is_within(seen[4], outline)
+  expect not outline.overlaps(seen[5])
+}
+
 test "a friend looks closer by keyboard alone, and is given no reading" {
   tab = open_riddle(spring, 390)
   for key in ["tab", "enter"] { press(tab, key) }
