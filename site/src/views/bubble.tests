@@ -1,5 +1,5 @@
-import test_tabs { css }
-import ../playing { open_own_words, play, text_of }
+import test_tabs { BrowserTab, css, wait }
+import ../playing { open_own_words, open_sheet, play, text_of }
 import ../rules/helpers { line, most_readings }
 import ../rules/reading { readings }
 
@@ -54,4 +54,32 @@ test "scrolling through the longest list shows each of its 500 readings" {
   }
 
   expect seen.keys() == readings(line(most_readings)).map(words => words.join(" "))
+}
+
+const teacups = "cup cup can can (knot on nest) S (P in K) ear"
+
+// Whether the last of a list's rows is wholly within it.
+fn is_at_end(tab: BrowserTab, list: Str) -> Bool {
+  (window, rows) = (tab.bounding_box(css(list)), tab.bounding_boxes(css("{list} li")))
+  last = rows[rows.size - 1]
+  window.y <= last.y and last.y + last.height <= window.y + window.height + 1.0
+}
+
+test "the bubble says that more readings are out of sight, and the keys reach the last" {
+  tab = open_sheet(teacups, each(1280, 390))
+  all = readings(line(teacups)).map(words => words.join(" "))
+  expect text_of(tab, ".bubble h2") == "I can read it 119 other ways:"
+  expect tab.is_visible("See all 120 readings")
+
+  tab.focus(css(".others"))
+  for key in ["tab", "enter", "end"] {
+    tab.press(key)
+    wait(1s)
+  }
+
+  expect tab.texts(css(".every b")) == all and is_at_end(tab, ".every")
+  tab.press("escape")
+  tab.click("Clear")
+  play(tab, "ring")
+  expect text_of(tab, ".reading") == "“RING”" and tab.count(css(".more")) == 0
 }
