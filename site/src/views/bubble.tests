@@ -1,5 +1,5 @@
 import test_tabs { BrowserTab, css, wait }
-import ../playing { open_own_words, open_sheet, play, text_of }
+import ../playing { open_own_words, open_riddle, open_sheet, play, text_of }
 import ../rules/helpers { line, most_readings }
 import ../rules/reading { readings }
 
@@ -82,4 +82,48 @@ test "the bubble says that more readings are out of sight, and the keys reach th
   tab.click("Clear")
   play(tab, "ring")
   expect text_of(tab, ".reading") == "“RING”" and tab.count(css(".more")) == 0
+}
+
+fn expect_sign_only_if_some_are_hidden(tab: BrowserTab, place: Str) {
+  is_cut_off = tab.count(css("{place} .others")) > 0 and not is_at_end(tab, "{place} .others")
+  expect tab.is_visible(css("{place} .more")) == is_cut_off
+}
+
+// How far down the page the sheet is.
+fn sheet_top(tab: BrowserTab) -> F64 {
+  tab.bounding_box(css("#sheet")).y - tab.bounding_box(css(".page")).y
+}
+
+test "as the list changes, the sign shows just when it's needed, and the sheet stays still" {
+  set_time_limit(120s)
+  tab = open_own_words()
+  tab.resize(each(1280, 800, 390), 800)
+  wait(1s)
+  top = sheet_top(tab)
+  for tiles in ["I heart ewe Q", "ring bee house four cup knot", "can can heart ant ewe ewe"] {
+    for tile in tiles.words() {
+      play(tab, tile)
+      wait(300ms)
+      expect_sign_only_if_some_are_hidden(tab, ".stage")
+      expect (sheet_top(tab) - top).abs() < 0.5
+    }
+
+    tab.click("Clear")
+  }
+}
+
+test "the sign follows the window's width, in a riddle as on the stage behind it" {
+  set_time_limit(120s)
+  arrangement = each("bee", "I heart ewe", teacups)
+  earlier = open_riddle(arrangement, 1280)
+  for button in ["Close", "Own words"] { earlier.click(button) }
+
+  play(earlier, "bee bee")
+  tab = open_riddle(arrangement, 1280)
+  tab.click("Ask Robin")
+  for width in [1280, 390, 1280] {
+    tab.resize(width, 800)
+    wait(1s)
+    for place in ["dialog", ".stage"] { expect_sign_only_if_some_are_hidden(tab, place) }
+  }
 }
