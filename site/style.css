@@ -42,14 +42,14 @@
 @media (width < 900px) {
   :root { --line-height: 140px }
   .stage { grid-template: "task" "perch" "meadow" / minmax(0, 1fr); gap: 0.5rem }
-  .perch { grid-template: minmax(190px, auto) / minmax(0, 1fr) 160px }
+  .perch { grid-template: minmax(190px, auto) / minmax(0, 1fr) 160px; margin-bottom: 0.5rem }
   .meadow { grid-template-columns: 100px minmax(0, 1fr) }
 }
 
 @media (width < 640px) {
   :root { --gutter: 0.6rem; --line-height: 104px }
   .stage { padding-block: 0.6rem }
-  .perch { grid-template: minmax(164px, auto) / minmax(0, 1fr) 96px }
+  .perch { grid-template: minmax(190px, auto) / minmax(0, 1fr) 96px }
   .meadow { position: relative; display: block }
   .meadow .hedgehog { position: absolute; z-index: 1; top: -10px; left: 4px; width: 54px }
 }

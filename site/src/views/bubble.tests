@@ -1,4 +1,5 @@
-import test_tabs { BrowserTab, css, wait }
+import codec
+import test_tabs { BrowserTab, css, open_blank_tab, wait }
 import ../playing { open_own_words, open_riddle, open_sheet, play, text_of }
 import ../rules/helpers { line, most_readings }
 import ../rules/reading { readings }
@@ -82,6 +83,27 @@ test "the bubble says that more readings are out of sight, and the keys reach th
   tab.click("Clear")
   play(tab, "ring")
   expect text_of(tab, ".reading") == "“RING”" and tab.count(css(".more")) == 0
+}
+
+test "the End key reaches the last reading in the bubble itself" {
+  tab = open_sheet(teacups, each(1280, 390))
+  tab.press_in(css(".others"), "end")
+  wait(2s)
+  expect tab.texts(css(".others b")).last() == readings(line(teacups)).last()?.join(" ")
+  expect is_at_end(tab, ".others")
+}
+
+test "a finger opens all 500 readings of the longest list" {
+  tab = open_blank_tab()
+  tab.add_touch_screen()
+  tab.resize(390, 800)
+  tab.visit("/?riddle={codec.base64_url("{most_readings}:")}")
+  tab.tap("Ask Robin")
+  wait(1s)
+  tab.tap("See all 500 readings")
+  expect tab.texts(css(".every b")) == readings(line(most_readings)).map(words => words.join(" "))
+  tab.tap(css(".bubble [aria-label=Close]"))
+  expect tab.count(css(".every")) == 0 and tab.is_visible("Play the game")
 }
 
 fn expect_sign_only_if_some_are_hidden(tab: BrowserTab, place: Str) {
