@@ -195,8 +195,7 @@ test "whatever a sheet says is offered with no more tiles, unless it has too man
     }
 
     for message in readings(board.line).first_items(2) {
-      puzzle = Puzzle(message) catch reason {
-        expect reason is :too_tangled
+      puzzle = Puzzle(message) catch :too_tangled {
         expect_too_many_readings(message)
         continue
       }
