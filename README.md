@@ -4,6 +4,7 @@ A picture-puzzle game. A shy hedgehog wants to propose to Robin, and can afford 
 
 - **Play the story,** which has twelve messages. Click, type or drag tiles onto the sheet. Group them by dropping one on another, or with the buttons for in, on, over, under and beside. Robin reads whatever is there, and answers it. Matching the thriftiest known arrangement wins a golden heart.
 - **Own words** lets you lay out anything, or type a message to turn it into a puzzle.
+- **Look closer** enlarges the arrangement, in a picture that you can move and zoom.
 - **Share** makes a link that shows your arrangement to a friend as a riddle.
 - **Help** has the rules, the keys and Robin's vocabulary of about 1,200 words.
 
@@ -24,7 +25,7 @@ Progress is saved in the browser. Tabs can be on different messages, but two tha
 6. A typed message's allowance is the fewest tiles that can say it with no tile inside more than three others. It's refused if that's over 16. Two arrangements with that many tiles are tried, and it's also refused if each has over 256 spellings or 500 readings, even where some other arrangement would fit.
 7. An arrangement isn't refused for having small tiles. Look closer, on the sheet and in a received riddle, shows every tile at least 24 pixels wide, in its place among the others. Looking never changes the arrangement, its Undo and Redo, or anything that's saved, and gives away no reading.
 8. Wherever an arrangement wraps, each row starts at the left, and an arrow leads from the end of one row to the start of the next. No position is drawn like that.
-9. When some readings are out of sight, the bubble says so with a button that shows them all. The list of readings doesn't move the sheet.
+9. When some readings are out of sight, the bubble says so with a button that shows them all. The list takes only the room that's left, so it doesn't move the sheet. A first reading and answer that fill the bubble by themselves still can.
 
 The brief left these open, and this is how they were decided:
 
@@ -59,13 +60,14 @@ The claims are in site/src/rules. They're about calls that return, so they don't
 - That a move puts the right piece in the right place. Every way to place a piece in a line of up to six is compared with a plain model.
 - That the sheet on show is the one that's saved, and its allowance is the open message's. Both are checked after every event in the page tests (bench.stet).
 - Robin's answers, the hints, the keepsake's totals, links, and saving in the browser, including from two tabs.
-- Everything on the screen: that the picture matches the arrangement, that the bubble lists the readings, and the buttons, keys and dragging. One test scrolls through 500 readings, and one plays the whole story.
+- That looking closer shows each tile at least 24 pixels wide, in windows of 1280 by 800 and 390 by 800, and that no key or button changes anything meanwhile.
+- Everything else on the screen: that the picture matches the arrangement and wraps as one line, that the bubble lists the readings and says when some are out of sight, and the buttons, keys and dragging. One test scrolls through 500 readings, and one plays the whole story.
 
 ## The code
 
 In site/src, rules/ has plain types and functions, art/ has the SVG, and views/ has the parts of the page. The state is in game.stet (the open message and what's saved), bench.stet (the arrangement and its history) and hand.stet (a drag).
 
-It uses Stet's look, icons, dialog, shortcuts, undo and the drag helper from extra/sortable. It leaves these parts:
+It uses Stet's look, icons, dialog, shortcuts, undo, zoomable and the drag helper from extra/sortable. It leaves these parts:
 
 - Sortable's own list, because a drop here can group two pieces, and isn't only a change of order.
 - The icons, for the tiles' drawings, which are drawn by hand so that the bee, the ewe and the rest make one set.
