@@ -79,6 +79,7 @@ proof fn line_starts_a_run(line: [Piece], letters: [u8], left: [u8], tiles: Int)
   } by {
     piece_starts_a_run(last, b, left, tiles, 3)
     if earlier.size > 0 {
+      // The space between two pieces ends any row of INs.
       run_can_follow("", b + left, cost(last) + tiles)
       line_starts_a_run(earlier, a, b + left, cost(last) + tiles)
     }
@@ -127,7 +128,6 @@ proof fn name_starts_a_run(name: [u8], left: [u8], tiles: Int, depth: Int) {
   claim is_run(name + left, tiles + 1, depth)
 
   whole = name + left
-  prove whole[..name.size] == name
   prove every next in 0..=left.size {
     whole[name.size..name.size + next] == left[..next] and whole[name.size + next..] == left[next..]
   }
