@@ -20,6 +20,7 @@ header { display: flex; align-items: center; justify-content: space-between; gap
   justify-content: center;
   min-width: 0;
   min-height: calc(var(--line-height) + 14px);
+  padding-block: 7px;
   outline: none;
 }
 
@@ -55,7 +56,7 @@ header { display: flex; align-items: center; justify-content: space-between; gap
 
 @media (width < 640px) {
   .sheet { padding-inline: 0.7rem }
-  header { margin: 0 0 0.4rem 52px }
+  header { margin-left: 52px }
   .purse { flex-wrap: wrap; gap: 1px 0.6rem; font-size: 0.8rem }
   .coins { flex-wrap: wrap; justify-content: end; gap: 2px }
   .coins i { width: 8px; height: 8px; border-radius: 2px }
