@@ -26,6 +26,13 @@ Progress is saved in the browser. Tabs can be on different messages, but two tha
 7. An arrangement isn't refused for having small tiles. Look closer, on the sheet and in a received riddle, shows every tile at least 24 pixels wide, in its place among the others. Looking never changes the arrangement, its Undo and Redo, or anything that's saved, and gives away no reading.
 8. Wherever an arrangement wraps, each row starts at the left, and an arrow leads from the end of one row to the start of the next. No position is drawn like that.
 9. When some readings are out of sight, the bubble says so with a button that shows them all. The list takes only the room that's left, so it doesn't move the sheet. A first reading and answer that fill the bubble by themselves still can.
+10. Robin can be taught up to 50 words, which are saved, and are the same in every tab. A word has 2 to 20 letters, A to Z, in either case, and isn't one that she knows. An apostrophe between letters, straight or curly, is shown but not spelled, so I'LL is a different word from ILL, and the same tiles say both.
+11. A typed message's unknown words are all shown, with an offer to teach them and make the puzzle in one step. If it would still be refused, the notice says why, and nothing is taught.
+12. In Own words, a taught word counts just as a built-in one does, in readings, limits, hints and hearts. The story uses only built-in words.
+13. Teaching or forgetting never loses an arrangement, lets a sheet break a limit, or changes anything in the story. Teaching is refused if it would take any saved Own words sheet past 500 readings, or get the open message refused, and the notice says which. A word of the open message can't be forgotten. Forgetting another keeps every sheet, for when its message is typed and taught again. Undo and Redo never bring back an arrangement that now breaks a limit.
+14. A riddle has the same readings and answers, in the same order, for whoever opens it as for its sender. Its link carries the taught words that are in at least one reading, and no others. None is shown until the friend asks Robin, and opening a link teaches nothing. A link whose words break the rules or limits is treated as damaged. With no message typed, the sender chooses which reading is said first.
+15. Robin goes by phrases, and not grammar. She says a happy yes to any reading that contains MARRY ME, BE MINE, or BE MY followed by WIFE, HUSBAND, GIRLFRIEND, BOYFRIEND or VALENTINE, unless it has a no, an insult, a hunter or an answer of its own. A taught word ending in N'T is a no, except in WON'T YOU, and other taught words are plain to her. I CAN'T LIVE WITHOUT YOU and I LOVE NOBODY BUT YOU delight her.
+16. At 390 by 800, the message stays in sight with the sheet and the tray. At 320 wide, the Own words form stays on its card.
 
 The brief left these open, and this is how they were decided:
 
@@ -34,7 +41,11 @@ The brief left these open, and this is how they were decided:
 - A on B and A over B can also be read as B UNDER A, and beside goes both ways. Robin puts in the spaces, in every way that makes known words.
 - Only a tile has an inside, so what's put in a group goes into the group's first tile.
 - So that every reading can be listed and tiles don't shrink without end, a move is refused if it would make more than 16 tiles, 256 spellings or 500 readings, or put a tile inside more than three others. A spelling counts twice if it can be reached in two ways, as that of a star beside a star can.
-- A typed message's punctuation isn't spelled, so I'LL is ILL. A sign that stands for a word, such as &, is refused.
+- Apart from an apostrophe between letters, a typed message's punctuation is dropped. A sign that stands for a word, such as &, is refused. The list of taught words takes one word at a time, and refuses any other punctuation.
+- Teaching and forgetting keep Undo and Redo. A step that would now have too many readings is refused with a notice, and works again once the word is forgotten.
+- A sheet whose message has a forgotten word is judged by the words that Robin knows now. So teaching that word again can be refused, until a word that was taught meanwhile is forgotten.
+- A link that carries a word which is in none of its readings is damaged, since Share never makes one.
+- The two phrases that delight Robin do so only as a whole reading. With a name added, she hears the no in them.
 
 ## What's proved
 
