@@ -2,12 +2,13 @@
 import ./pieces { Piece }
 import ./reading { Words, is_reading, readings }
 import ./spelling { line_can_spell, spellings }
+import ./vocabulary { built_in }
 
 // Every reading of the line. If one of them is the message, that's the one to say first.
 pub fn readings_to_show(line: [Piece], message: [Text]) -> List<Words> {
-  claim every words: Words { result.has(words) == is_reading(line, words) }
+  claim every words: Words { result.has(words) == is_reading(line, words, built_in) }
   claim result.all_distinct(words => words)
-  claim if is_reading(line, message) { result.size > 0 and result[0] == message }
+  claim if is_reading(line, message, built_in) { result.size > 0 and result[0] == message }
 
   readings(line).sorted_by(words => words != message)
 }

@@ -1,5 +1,6 @@
 import ./notation
 import ./pieces { Piece }
+import ./vocabulary { Vocabulary }
 
 pub fn line(text: Str) -> List<Piece> { notation.parse(text) else panic("can't parse {text}") }
 
@@ -7,3 +8,21 @@ pub fn piece(text: Str) -> Piece { line("({text})")[0] }
 
 // This has exactly as many readings as a board may have, which is 500.
 pub const most_readings = "((bee over moon) on A) A can (house over can) knot"
+
+// Different words that Robin doesn't know: QAA, QAB and so on.
+pub fn made_up_words(count: Int) -> List<Text> {
+  List.filled_by(count, i => "Q{Char(u8('A' + i / 26))}{Char(u8('A' + i % 26))}")
+}
+
+// These two draw a line and some taught words, which often turn up in its readings.
+pub fn wordy_line(picks: [u8]) -> List<Piece> {
+  choices = ["(T in A)", "A", "I M", "I L L", "can", "bee", "ant"]
+  line(picks.map(pick => choices[Int(pick) % choices.size]).join(" "))
+}
+
+pub fn wordy_vocabulary(picks: [u8]) -> Vocabulary {
+  choices: List<Text> = [
+    "TINA", "T'INA", "AA", "A'A", "I'M", "IM", "I'LL", "AIM", "NT", "BEA", "TI", "JO",
+  ]
+  Vocabulary.of(picks.map(pick => choices[Int(pick) % choices.size]))
+}

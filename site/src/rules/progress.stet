@@ -6,7 +6,7 @@ import ./notation { line_text }
 import ./pieces { Piece, line_cost, tile_count }
 import ./puzzle { Puzzle }
 import ./reading { is_reading }
-import ./vocabulary { sentences_differ }
+import ./vocabulary { built_in, sentences_differ }
 
 pub type Progress {
   // The scene that was open last, or none for the player's own words.
@@ -36,13 +36,13 @@ pub table Prize | label: Str {
 }
 
 pub spec fn solves(line: [Piece], puzzle: Puzzle) -> Bool {
-  is_reading(line, puzzle.message) and line_cost(line) <= puzzle.allowance
+  is_reading(line, puzzle.message, built_in) and line_cost(line) <= puzzle.allowance
 }
 
 // Nothing that the sheet can hold says the message with fewer tiles than this line has.
 pub spec fn is_unbeaten(line: [Piece], puzzle: Puzzle) -> Bool {
   every other: List<Piece> {
-    if may_lay(other, 16) and is_reading(other, puzzle.message) {
+    if may_lay(other, 16) and is_reading(other, puzzle.message, built_in) {
       line_cost(line) <= line_cost(other)
     }
   }

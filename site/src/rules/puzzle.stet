@@ -6,7 +6,7 @@ import ./reading { Words, is_reading, letters_are_joined, readings }
 import ./runs { line_spells_a_run }
 import ./solver { Part, count_tiles }
 import ./untangling { arrange_shallow, simplest_parts }
-import ./vocabulary { is_known }
+import ./vocabulary { built_in }
 
 pub type Puzzle {
   pub readonly message: Words,
@@ -15,11 +15,13 @@ pub type Puzzle {
   // The known arrangement's tiles and positions, in the message's order, for hints.
   pub readonly parts: List<Part>,
 }
-  claim is_reading(@known, @message)
+  claim is_reading(@known, @message, built_in)
   claim may_lay(@known, @allowance)
   // Only an arrangement that's too deep can say the message with fewer tiles.
   claim every line: List<Piece> {
-    if is_reading(line, @message) and is_shallow(line) { line_cost(@known) <= line_cost(line) }
+    if is_reading(line, @message, built_in) and is_shallow(line) {
+      line_cost(@known) <= line_cost(line)
+    }
   }
 
 pub type Unspellable = blank | unknown_word(Text) | too_long | too_tangled
@@ -33,17 +35,19 @@ pub fn Puzzle.new(message: [Text], spare: Size = 0) -> Puzzle {
   // A message is only too long if nothing that's shallow enough says it with few enough tiles.
   claim if fails Unspellable.too_long {
     every line: List<Piece> {
-      if is_reading(line, message) and is_shallow(line) { line_cost(line) + spare > 16 }
+      if is_reading(line, message, built_in) and is_shallow(line) { line_cost(line) + spare > 16 }
     }
   }
 
-  if message.first_where(word => not is_known(word)) is some(word) {
+  if message.first_where(word => not built_in.knows(word)) is some(word) {
     fail Unspellable.unknown_word(word)
   }
 
   simplest = simplest_parts(message.join("")) else fail Unspellable.blank
   prove every line: List<Piece> {
-    if is_reading(line, message) and is_shallow(line) { count_tiles(simplest) <= line_cost(line) }
+    if is_reading(line, message, built_in) and is_shallow(line) {
+      count_tiles(simplest) <= line_cost(line)
+    }
   } by {
     letters_are_joined(message)
     if line.size > 0 { line_spells_a_run(line, message.join("")) }
@@ -95,7 +99,7 @@ pub fn Puzzle.hints(self) -> List<Hint> {
 
 // Any of an arrangement's readings can count.
 pub fn Puzzle.is_solved_by(self, line: [Piece]) -> Bool {
-  claim result == (line_cost(line) <= @allowance and is_reading(line, @message))
+  claim result == (line_cost(line) <= @allowance and is_reading(line, @message, built_in))
 
   tile_count(line) <= @allowance and readings(line).has(@message)
 }

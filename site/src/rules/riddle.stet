@@ -6,15 +6,16 @@ import ./pieces { Piece }
 import ./progress { load_board }
 import ./puzzle { words_of }
 import ./reading { Words, is_reading, readings }
+import ./vocabulary { built_in }
 
 // The message is what the sender meant. It only decides which of the readings is said first.
 pub type Riddle { pub readonly line: List<Piece>, pub readonly message: Words }
   // Anyone can decode a link, so it holds no words that its tiles don't say.
-  claim @message.is_empty() or is_reading(@line, @message)
+  claim @message.is_empty() or is_reading(@line, @message, built_in)
 
 pub fn Riddle.new(line: [Piece], message: [Text]) -> Riddle {
   claim result.line == line
-  claim if is_reading(line, message) { result.message == message }
+  claim if is_reading(line, message, built_in) { result.message == message }
 
   Riddle { line, message: if readings(line).has(message) { message } else { [] } }
 }

@@ -4,7 +4,7 @@ import ./hearing { closest_spelling, readings_to_show }
 import ./pieces { Piece }
 import ./reading { Words, is_reading }
 import ./spelling { line_can_spell }
-import ./vocabulary { sentences_differ }
+import ./vocabulary { built_in, sentences_differ }
 
 pub data Remark { reading: Text, answer: Answer }
 
@@ -17,7 +17,7 @@ pub fn speech(line: [Piece], message: [Text]) -> Speech {
 
   // Every reading is said.
   claim every words: Words {
-    if not line.is_empty() and is_reading(line, words) {
+    if not line.is_empty() and is_reading(line, words, built_in) {
       result is :reading(remarks) and any remark in remarks { remark.reading == words.join(" ") }
     }
   }
@@ -26,7 +26,7 @@ pub fn speech(line: [Piece], message: [Text]) -> Speech {
   claim if result is :reading(remarks) {
     remarks.size > 0 and every remark in remarks {
       any words: Words {
-        is_reading(line, words)
+        is_reading(line, words, built_in)
           and remark.reading == words.join(" ")
           and remark.answer == answer(words)
       }
@@ -37,7 +37,7 @@ pub fn speech(line: [Piece], message: [Text]) -> Speech {
   claim if result is :reading(remarks) { remarks.all_distinct(remark => remark.reading) }
 
   // If the line says the message, Robin begins with that.
-  claim if result is :reading(remarks) and is_reading(line, message) {
+  claim if result is :reading(remarks) and is_reading(line, message, built_in) {
     remarks[0].reading == message.join(" ")
   }
 
