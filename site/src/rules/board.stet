@@ -3,6 +3,7 @@ import ./moves { Move, after_move }
 import ./pieces { Piece, line_cost, tile_count }
 import ./reading { count_readings, readings }
 import ./spelling { piece_spelling_count, spelling_count, spellings }
+import ./vocabulary { Vocabulary, built_in }
 
 pub const max_tiles = 16
 
@@ -19,11 +20,11 @@ pub type Refusal = out_of_tiles | too_many_readings | too_deep | impossible
 
 // The limits as README.md gives them. The numbers are written out again so that a slip in one of
 // the constants above fails a proof.
-pub spec fn may_lay(line: [Piece], allowance: Int) -> Bool {
+pub spec fn may_lay(line: [Piece], allowance: Int, vocabulary: Vocabulary) -> Bool {
   line_cost(line) <= allowance <= 16
     and spelling_count(line) <= 256
-    and count_readings(line) returns _
-    and count_readings(line) <= 500
+    and count_readings(line, vocabulary) returns _
+    and count_readings(line, vocabulary) <= 500
     and is_shallow(line)
 }
 
@@ -43,26 +44,33 @@ pub spec fn depths(piece: Piece) -> [Int] {
   }
 }
 
-pub type Board { pub readonly line: List<Piece>, pub readonly allowance: Allowance }
-  claim @line.is_empty() or may_lay(@line, @allowance)
+pub type Board {
+  pub readonly line: List<Piece>,
+  pub readonly allowance: Allowance,
+  pub readonly vocabulary: Vocabulary,
+}
+  claim @line.is_empty() or may_lay(@line, @allowance, @vocabulary)
 
 // The counts that the limits go by are the sizes of the lists themselves.
-pub proof fn lists_are_short(line: [Piece], allowance: Int) {
-  require may_lay(line, allowance)
+pub proof fn lists_are_short(line: [Piece], allowance: Int, vocabulary: Vocabulary) {
+  require may_lay(line, allowance, vocabulary)
   claim if spellings(line) returns spelled { spelled.size <= 256 }
-  claim if readings(line) returns found { found.size <= 500 }
+  claim if readings(line, vocabulary) returns found { found.size <= 500 }
 }
 
-pub fn Board.empty(allowance: Allowance) -> Board { Board { line: [], allowance } }
+pub fn Board.empty(allowance: Allowance, vocabulary: Vocabulary = built_in) -> Board {
+  Board { line: [], allowance, vocabulary }
+}
 
-pub fn Board.of(line: [Piece], allowance: Allowance) -> Board {
-  claim succeeds == may_lay(line, allowance)
+pub fn Board.of(line: [Piece], allowance: Allowance, vocabulary: Vocabulary = built_in) -> Board {
+  claim succeeds == may_lay(line, allowance, vocabulary)
   claim if succeeds { result.line == line and result.allowance == allowance }
+  claim if succeeds { identical(result.vocabulary, vocabulary) }
 
   if tile_count(line) > allowance { fail Refusal.out_of_tiles }
-  if tangle(line) is some(refusal) { fail refusal }
+  if tangle(line, vocabulary) is some(refusal) { fail refusal }
 
-  Board { line, allowance }
+  Board { line, allowance, vocabulary }
 }
 
 pub fn Board.tiles_used(self) -> Int { tile_count(@line) }
@@ -71,17 +79,18 @@ pub fn Board.tiles_used(self) -> Int { tile_count(@line) }
 pub fn Board.apply(edit self, move: Move) -> Int {
   claim if fails { identical(self, old self) } else { after_move(old @line, move)?.line == @line }
   claim succeeds
-    == (after_move(old @line, move) is some(outcome) and may_lay(outcome.line, @allowance))
-  claim @allowance == old @allowance
+    == (after_move(old @line, move) is some(outcome)
+      and may_lay(outcome.line, @allowance, @vocabulary))
+  claim @allowance == old @allowance and identical(@vocabulary, old @vocabulary)
 
   outcome = after_move(@line, move) else fail Refusal.impossible
-  self = Board.of(outcome.line, @allowance)
+  self = Board.of(outcome.line, @allowance, @vocabulary)
   outcome.focus
 }
 
 // Why a line is too tangled to read or to draw, if it is.
-fn tangle(line: [Piece]) -> Refusal? {
-  if line_forks(line) > max_forks or count_readings(line) > max_readings {
+fn tangle(line: [Piece], vocabulary: Vocabulary) -> Refusal? {
+  if line_forks(line) > max_forks or count_readings(line, vocabulary) > max_readings {
     return :too_many_readings
   }
 

@@ -76,3 +76,9 @@ test "a second name or direction doubles the spellings wherever it is" {
     expect Board.of(line("{"bee ".repeat(7)} {last}"), 16) fails Refusal.too_many_readings
   }
 }
+
+test "taught words count toward the limit on readings" {
+  var board = Board.of(line("A ".repeat(13)), 16, Vocabulary.of(["AA"]))
+  expect readings(board.line, board.vocabulary).size == 377
+  expect board.apply(:place(:supply(:letter('A')), :gap(13))) fails Refusal.too_many_readings
+}

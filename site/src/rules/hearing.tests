@@ -12,3 +12,7 @@ test "progress is measured by the closest spelling" {
   expect letters_spelled(line("H E Y"), ["HONEY"]) == 1
   expect letters_spelled([], ["HONEY"]) == 0
 }
+
+test "progress goes on past an apostrophe" {
+  expect letters_spelled(line("I M ewe R"), ["I'M", "YOURS"]) == 6
+}

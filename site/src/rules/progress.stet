@@ -36,13 +36,14 @@ pub table Prize | label: Str {
 }
 
 pub spec fn solves(line: [Piece], puzzle: Puzzle) -> Bool {
-  is_reading(line, puzzle.message, built_in) and line_cost(line) <= puzzle.allowance
+  is_reading(line, puzzle.message, puzzle.vocabulary) and line_cost(line) <= puzzle.allowance
 }
 
 // Nothing that the sheet can hold says the message with fewer tiles than this line has.
 pub spec fn is_unbeaten(line: [Piece], puzzle: Puzzle) -> Bool {
   every other: List<Piece> {
-    if may_lay(other, 16) and is_reading(other, puzzle.message, built_in) {
+    if may_lay(other, 16, puzzle.vocabulary)
+        and is_reading(other, puzzle.message, puzzle.vocabulary) {
       line_cost(line) <= line_cost(other)
     }
   }
@@ -61,7 +62,7 @@ pub fn prize_for(puzzle: Puzzle, line: [Piece]) -> Prize {
 pub fn load_board(text: Str, allowance: Allowance) -> Board? {
   claim if result is some(board) { board.allowance == allowance }
   claim every line: List<Piece> {
-    if text == line_text(line) and may_lay(line, allowance) { result?.line == line }
+    if text == line_text(line) and may_lay(line, allowance, built_in) { result?.line == line }
   }
 
   Board.of(try notation.parse(text), allowance) catch _ { return none }
@@ -70,7 +71,9 @@ pub fn load_board(text: Str, allowance: Allowance) -> Board? {
 pub fn Progress.draft(self, sheet: Str, allowance: Allowance) -> Board {
   claim result.allowance == allowance
   claim every line: List<Piece> {
-    if @drafts.get(sheet) is some(text) and text == line_text(line) and may_lay(line, allowance) {
+    if @drafts.get(sheet) is some(text)
+        and text == line_text(line)
+        and may_lay(line, allowance, built_in) {
       result.line == line
     }
   }

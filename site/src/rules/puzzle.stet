@@ -6,20 +6,21 @@ import ./reading { Words, is_reading, letters_are_joined, readings }
 import ./runs { line_spells_a_run }
 import ./solver { Part, count_tiles }
 import ./untangling { arrange_shallow, simplest_parts }
-import ./vocabulary { built_in }
+import ./vocabulary { Vocabulary, built_in, letters_in }
 
 pub type Puzzle {
   pub readonly message: Words,
+  pub readonly vocabulary: Vocabulary,
   pub readonly allowance: Allowance,
   pub readonly known: List<Piece>,
   // The known arrangement's tiles and positions, in the message's order, for hints.
   pub readonly parts: List<Part>,
 }
-  claim is_reading(@known, @message, built_in)
-  claim may_lay(@known, @allowance)
+  claim is_reading(@known, @message, @vocabulary)
+  claim may_lay(@known, @allowance, @vocabulary)
   // Only an arrangement that's too deep can say the message with fewer tiles.
   claim every line: List<Piece> {
-    if is_reading(line, @message, built_in) and is_shallow(line) {
+    if is_reading(line, @message, @vocabulary) and is_shallow(line) {
       line_cost(@known) <= line_cost(line)
     }
   }
@@ -27,30 +28,33 @@ pub type Puzzle {
 pub type Unspellable = blank | unknown_word(Text) | too_long | too_tangled
 
 // The allowance is what the known arrangement costs, and `spare` tiles more.
-pub fn Puzzle.new(message: [Text], spare: Size = 0) -> Puzzle {
+pub fn Puzzle.new(message: [Text], spare: Size = 0, vocabulary: Vocabulary = built_in) -> Puzzle {
   claim if succeeds {
     result.message == message and result.allowance == line_cost(result.known) + spare
   }
 
+  claim if succeeds { identical(result.vocabulary, vocabulary) }
+
   // A message is only too long if nothing that's shallow enough says it with few enough tiles.
   claim if fails Unspellable.too_long {
     every line: List<Piece> {
-      if is_reading(line, message, built_in) and is_shallow(line) { line_cost(line) + spare > 16 }
+      if is_reading(line, message, vocabulary) and is_shallow(line) { line_cost(line) + spare > 16 }
     }
   }
 
-  if message.first_where(word => not built_in.knows(word)) is some(word) {
+  if message.first_where(word => not vocabulary.knows(word)) is some(word) {
     fail Unspellable.unknown_word(word)
   }
 
-  simplest = simplest_parts(message.join("")) else fail Unspellable.blank
+  letters = letters_in(message.join(""))
+  simplest = simplest_parts(letters) else fail Unspellable.blank
   prove every line: List<Piece> {
-    if is_reading(line, message, built_in) and is_shallow(line) {
+    if is_reading(line, message, vocabulary) and is_shallow(line) {
       count_tiles(simplest) <= line_cost(line)
     }
   } by {
     letters_are_joined(message)
-    if line.size > 0 { line_spells_a_run(line, message.join("")) }
+    if line.size > 0 { line_spells_a_run(line, letters) }
   }
 
   fewest = count_tiles(simplest)
@@ -58,23 +62,25 @@ pub fn Puzzle.new(message: [Text], spare: Size = 0) -> Puzzle {
 
   // The solver's arrangement is preferred, since it reaches for a position before it spells one
   // out.
-  var parts = solver.cheapest_parts(message.join("")) else panic("the solver found nothing")
-  known = Board.of(solver.arrange(parts), fewest) catch _ {
+  var parts = solver.cheapest_parts(letters) else panic("the solver found nothing")
+  known = Board.of(solver.arrange(parts), fewest, vocabulary) catch _ {
     parts = simplest
-    Board.of(arrange_shallow(parts), fewest) catch reason {
+    Board.of(arrange_shallow(parts), fewest, vocabulary) catch reason {
       if reason is not :too_many_readings { panic("the simplest arrangement doesn't fit") }
       fail Unspellable.too_tangled
     }
   }
 
-  if not readings(known.line).has(message) { panic("the solver's arrangement says something else") }
+  if not readings(known.line, vocabulary).has(message) {
+    panic("the solver's arrangement says something else")
+  }
 
-  Puzzle { message, allowance: fewest + spare, known: known.line, parts }
+  Puzzle { message, vocabulary, allowance: fewest + spare, known: known.line, parts }
 }
 
 pub fn Puzzle.text(self) -> Text { @message.join(" ") }
 
-pub fn Puzzle.letter_count(self) -> Int { @message.sum(word => word.size) }
+pub fn Puzzle.letter_count(self) -> Int { @message.sum(word => letters_in(word).size) }
 
 pub fn Puzzle.fewest_tiles(self) -> Int {
   claim result == line_cost(@known)
@@ -99,22 +105,33 @@ pub fn Puzzle.hints(self) -> List<Hint> {
 
 // Any of an arrangement's readings can count.
 pub fn Puzzle.is_solved_by(self, line: [Piece]) -> Bool {
-  claim result == (line_cost(line) <= @allowance and is_reading(line, @message, built_in))
+  claim result == (line_cost(line) <= @allowance and is_reading(line, @message, @vocabulary))
 
-  tile_count(line) <= @allowance and readings(line).has(@message)
+  tile_count(line) <= @allowance and readings(line, @vocabulary).has(@message)
 }
 
-// The words of a message that someone has typed. Punctuation isn't spelled.
+// The words of a message that someone has typed. Punctuation is dropped, but for an apostrophe
+// between letters.
 pub fn words_of(typed: Str) -> Words {
+  chars = typed.upper_ascii().char_list()
   var text = ""
-  for char in typed.upper_ascii().chars {
-    if char is not '\'' | '’' {
+  for at, char in chars {
+    if char is '\'' | '’' | '‘' and is_letter(chars.get(at - 1)) and is_letter(chars.get(at + 1)) {
+      text.push('\'')
+    } else if char is not '\'' | '’' {
       text.push_char(if is_silent(char) { ' ' } else { char })
     }
   }
 
   unicode.words(text).map(word => word)
 }
+
+// A word that's typed by itself. Nothing in it is dropped, so that a stray mark gets it refused.
+pub fn word_of(typed: Str) -> Text {
+  unicode.trim(typed).upper_ascii().replace("’", "'").replace("‘", "'")
+}
+
+fn is_letter(char: Char?) -> Bool { char is some(it) and unicode.is_letter(it) }
 
 // A mark that stands for a word is kept, so that the message is refused and not changed.
 fn is_silent(char: Char) -> Bool {

@@ -42,8 +42,27 @@ test "a message that can't be spelled is refused, with the reason" {
 }
 
 test "typed text is tidied into words" {
-  expect words_of("  Let's marry,dear! ") == ["LETS", "MARRY", "DEAR"]
+  expect words_of("  Let's marry,dear! ") == ["LET'S", "MARRY", "DEAR"]
   expect words_of("?").is_empty()
+}
+
+test "an apostrophe is kept only between letters" {
+  expect words_of("Tina, I’m yours") == ["TINA", "I'M", "YOURS"]
+  expect words_of("I‘m rock'n'roll") == ["I'M", "ROCK'N'ROLL"]
+  expect words_of("'tis ‘be’ lovers' i''m '") == ["TIS", "BE", "LOVERS", "IM"]
+}
+
+test "a message with taught words is a puzzle, whose apostrophes cost nothing" {
+  vocabulary = Vocabulary.of(["TINA", "I'M"])
+  puzzle = Puzzle(words_of("Tina, I’m yours"), vocabulary: vocabulary)
+  expect puzzle.allowance == 7 and puzzle.letter_count() == 11 and puzzle.hints().size == 11
+  expect prize_for(puzzle, line("(T in A) I M ewe R S")) == :golden
+}
+
+test "taught words count toward a message's readings" {
+  vocabulary = Vocabulary.of(["AA"])
+  expect Puzzle(words_of("a ".repeat(13)), vocabulary: vocabulary).allowance == 13
+  expect Puzzle(words_of("a ".repeat(14)), vocabulary: vocabulary) fails Unspellable.too_tangled
 }
 
 test "the marks that a phone or a pasted line brings aren't taken for letters" {

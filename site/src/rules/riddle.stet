@@ -27,7 +27,7 @@ pub fn Riddle.code(self) -> Text {
 
 pub fn decode(code: Str) -> Riddle? {
   // Whatever the link says, its readings are few enough to be shown.
-  claim if result is some(riddle) { may_lay(riddle.line, 16) }
+  claim if result is some(riddle) { may_lay(riddle.line, 16, built_in) }
 
   bytes = try codec.from_base64_exact(code, codec.base64_url_safe)
   (arrangement, message) = (try bytes.utf8()).cut(':')
