@@ -70,7 +70,7 @@ pub fn Board.of(line: [Piece], allowance: Allowance, vocabulary: Vocabulary = bu
   if tile_count(line) > allowance { fail Refusal.out_of_tiles }
   if tangle(line, vocabulary) is some(refusal) { fail refusal }
 
-  Board { line, allowance, vocabulary }
+  Board { line, allowance, vocabulary: copy vocabulary }
 }
 
 pub fn Board.tiles_used(self) -> Int { tile_count(@line) }

@@ -116,10 +116,10 @@ pub fn words_of(typed: Str) -> Words {
   chars = typed.upper_ascii().char_list()
   var text = ""
   for at, char in chars {
-    if char is '\'' | '’' | '‘' and is_letter(chars.get(at - 1)) and is_letter(chars.get(at + 1)) {
-      text.push('\'')
-    } else if char is not '\'' | '’' {
+    if char is not '\'' | '’' {
       text.push_char(if is_silent(char) { ' ' } else { char })
+    } else if is_letter(chars.get(at - 1)) and is_letter(chars.get(at + 1)) {
+      text.push('\'')
     }
   }
 
@@ -127,9 +127,7 @@ pub fn words_of(typed: Str) -> Words {
 }
 
 // A word that's typed by itself. Nothing in it is dropped, so that a stray mark gets it refused.
-pub fn word_of(typed: Str) -> Text {
-  unicode.trim(typed).upper_ascii().replace("’", "'").replace("‘", "'")
-}
+pub fn word_of(typed: Str) -> Text { unicode.trim(typed).upper_ascii().replace("’", "'") }
 
 fn is_letter(char: Char?) -> Bool { char is some(it) and unicode.is_letter(it) }
 

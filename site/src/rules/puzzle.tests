@@ -48,7 +48,7 @@ test "typed text is tidied into words" {
 
 test "an apostrophe is kept only between letters" {
   expect words_of("Tina, I’m yours") == ["TINA", "I'M", "YOURS"]
-  expect words_of("I‘m rock'n'roll") == ["I'M", "ROCK'N'ROLL"]
+  expect words_of("say‘rock'n'roll’") == ["SAY", "ROCK'N'ROLL"]
   expect words_of("'tis ‘be’ lovers' i''m '") == ["TIS", "BE", "LOVERS", "IM"]
 }
 
