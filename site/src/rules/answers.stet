@@ -13,7 +13,7 @@ pub fn answer(words: [Text]) -> Answer {
     return Answer { mood: scene.mood, text: scene.answer }
   }
 
-  (mood, text) = phrase_answer(phrase) else topic_answer(words)
+  (mood, text) = phrase_answer(phrase) else proposal_answer(words) else topic_answer(words)
   Answer { mood, text }
 }
 
@@ -50,17 +50,47 @@ fn phrase_answer(phrase: Str) -> (Mood, Text)? {
     "YOURS ON GIN MY HEART" | "YOURS ON GIN MY LOVE" => (:amused, "And when you're sober?")
     "MARRY ME UNDER STAR SIN SPRING" => (:amused, "Steady on. One thing at a time.")
     "SO NEAR YOU" | "NEAR YOU" => (:smitten, "Near is just where I like you.")
+    "I CAN'T LIVE WITHOUT YOU" => (:smitten, "Then don't. There's room in the hedge for two.")
+    "I LOVE NOBODY BUT YOU" => (:smitten, "Not even the ewe? Oh, my dear. Nor I but you.")
     else => none
   }
 }
 
+const proposals: List<Text> = [
+  "MARRY ME",
+  "BE MINE",
+  "BE MY WIFE",
+  "BE MY HUSBAND",
+  "BE MY GIRLFRIEND",
+  "BE MY BOYFRIEND",
+  "BE MY VALENTINE",
+]
+
+fn proposal_answer(words: [Text]) -> (Mood, Text)? {
+  // The spaces keep MARRY MEN from being a proposal.
+  phrase = " {words.join(" ")} "
+  if not proposals.any(proposal => phrase.contains(" {proposal} ")) { return none }
+  if has_a_no(words) or words.any(word => topic_of(word) is :insult | :hunter) { return none }
+
+  (:smitten, "Yes! Oh, yes, with every feather I have.")
+}
+
 const denials: List<Text> = ["NO", "NOT", "NEVER", "CANNOT", "NOBODY", "NOTHING", "NONE"]
+
+fn has_a_no(words: [Text]) -> Bool {
+  for at, word in words {
+    if word == "WON'T" and words.get(at + 1) == "YOU" { continue }
+    if denials.has(word) or word.ends_with("N'T") { return true }
+  }
+
+  false
+}
 
 // Robin seizes on the most striking word, or the last of those that are as striking as each other.
 fn topic_answer(words: [Text]) -> (Mood, Text) {
   striking = words.reversed().min_by(word => -weight(topic_of(word))) else return (:calm, "Go on.")
   topic = topic_of(striking)
-  if words.any(word => denials.has(word)) { return denied_remark(topic, striking.lower_ascii()) }
+  if has_a_no(words) { return denied_remark(topic, striking.lower_ascii()) }
 
   remark(topic, striking[..1] + striking[1..].lower_ascii())
 }

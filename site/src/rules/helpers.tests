@@ -26,3 +26,5 @@ pub fn wordy_vocabulary(picks: [u8]) -> Vocabulary {
   ]
   Vocabulary.of(picks.map(pick => choices[Int(pick) % choices.size]))
 }
+
+pub const happy_yes = "Yes! Oh, yes, with every feather I have."

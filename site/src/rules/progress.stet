@@ -1,12 +1,12 @@
 // What's kept between visits. Arrangements are kept as text, and are checked again when they're
 // read, so nothing that's saved can break a rule or win a heart that it hasn't earned.
 import json { Json }
-import ./board { Allowance, Board, may_lay }
+import ./board { Allowance, Board, max_tiles, may_lay }
 import ./notation { line_text }
 import ./pieces { Piece, line_cost, tile_count }
-import ./puzzle { Puzzle }
+import ./puzzle { Puzzle, words_of }
 import ./reading { is_reading }
-import ./vocabulary { built_in, sentences_differ }
+import ./vocabulary { Vocabulary, built_in, sentences_differ }
 
 pub type Progress {
   // The scene that was open last, or none for the player's own words.
@@ -17,9 +17,13 @@ pub type Progress {
   drafts: Map<Text, Text> = Map(),
   // The cheapest solution to each of the story's messages.
   best: Map<Text, Text> = Map(),
+  // The words that the player has taught Robin.
+  taught: List<Text> = [],
 }
   // No other module can write `best`, and only one method here does.
   claim every method except [keep_if_best] { identical(@best, old @best) }
+  // Teaching and forgetting leave the text of every sheet alone.
+  claim every method except [keep_draft] { identical(@drafts, old @drafts) }
 
 pub Progress is Json
 
@@ -59,13 +63,26 @@ pub fn prize_for(puzzle: Puzzle, line: [Piece]) -> Prize {
 }
 
 // The board that some text describes, if it's one that a player could have made.
-pub fn load_board(text: Str, allowance: Allowance) -> Board? {
-  claim if result is some(board) { board.allowance == allowance }
+pub fn load_board(text: Str, allowance: Allowance, vocabulary: Vocabulary) -> Board? {
+  claim if result is some(board) {
+    board.allowance == allowance and identical(board.vocabulary, vocabulary)
+  }
+
   claim every line: List<Piece> {
     if text == line_text(line) and may_lay(line, allowance, built_in) { result?.line == line }
   }
 
-  Board.of(try notation.parse(text), allowance) catch _ { return none }
+  Board.of(try notation.parse(text), allowance, vocabulary) catch _ { return none }
+}
+
+// The name of an Own words sheet is this, and then its message.
+pub const own_prefix = "own:"
+
+pub fn Progress.vocabulary(self) -> Vocabulary { Vocabulary.of(@taught) }
+
+// The story uses only built-in words.
+fn Progress.vocabulary_for(self, sheet: Str) -> Vocabulary {
+  if sheet.starts_with(own_prefix) { @vocabulary() } else { built_in }
 }
 
 pub fn Progress.draft(self, sheet: Str, allowance: Allowance) -> Board {
@@ -73,12 +90,14 @@ pub fn Progress.draft(self, sheet: Str, allowance: Allowance) -> Board {
   claim every line: List<Piece> {
     if @drafts.get(sheet) is some(text)
         and text == line_text(line)
-        and may_lay(line, allowance, built_in) {
+        and may_lay(line, allowance, result.vocabulary) {
       result.line == line
     }
   }
 
-  load_board(@drafts.get(sheet) else "", allowance) else Board.empty(allowance)
+  vocabulary = @vocabulary_for(sheet)
+  load_board(@drafts.get(sheet) else "", allowance, vocabulary)
+    else Board.empty(allowance, vocabulary)
 }
 
 pub fn Progress.keep_draft(edit self, sheet: Str, line: [Piece]) {
@@ -90,12 +109,66 @@ pub fn Progress.keep_draft(edit self, sheet: Str, line: [Piece]) {
   @drafts[sheet] = notation.write(line)
 }
 
+pub fn puzzle_for(typed: Str, vocabulary: Vocabulary) -> Puzzle? {
+  Puzzle(words_of(typed), vocabulary: vocabulary) catch _ { return none }
+}
+
+// What a change to the taught words would spoil. A sheet is named by its message, which may be
+// empty.
+pub type Obstacle = sheet(message: Text) | tangles_message(Text) | in_message(word: Text)
+
+// Teaches all of the words, or none.
+pub fn Progress.teach(edit self, words: [Text]) {
+  claim if fails { identical(self, old self) }
+  claim identical(self, Progress { ..old self, taught: @taught })
+
+  known = @vocabulary()
+  var wider = copy known
+  for word in words { wider.teach(word) }
+
+  if puzzle_for(@own_message, known) is not none and puzzle_for(@own_message, wider) is none {
+    fail Obstacle.tangles_message(@own_message)
+  }
+
+  for sheet, text in @drafts {
+    message = sheet.strip_prefix(own_prefix) else continue
+    if load_board(text, max_tiles, wider) is none
+        and load_board(text, max_tiles, known) is not none {
+      fail Obstacle.sheet(message)
+    }
+  }
+
+  @taught = wider.taught
+}
+
+// Teaches the message's unknown words and opens it as a puzzle, or else does neither.
+pub fn Progress.teach_message(edit self, message: [Text]) {
+  claim if fails { identical(self, old self) }
+
+  var next = self
+  next.teach(@vocabulary().unknown_in(message))
+  next.own_message = Puzzle(message, vocabulary: next.vocabulary()).text()
+  self = next
+}
+
+pub fn Progress.forget(edit self, word: Str) {
+  claim if fails { identical(self, old self) }
+  claim identical(self, Progress { ..old self, taught: @taught })
+
+  known = @vocabulary()
+  if puzzle_for(@own_message, known) is some(open) and open.message.has(word) {
+    fail Obstacle.in_message(word)
+  }
+
+  @taught = known.taught.filter(other => other != word)
+}
+
 // The cheapest solution that the player has found.
 pub fn Progress.solution(self, puzzle: Puzzle) -> List<Piece>? {
   // Whatever text has been saved, only a solution comes out.
   claim if result is some(line) { solves(line, puzzle) and @best.has(puzzle.text()) }
 
-  board = try load_board(try @best.get(puzzle.text()), puzzle.allowance)
+  board = try load_board(try @best.get(puzzle.text()), puzzle.allowance, puzzle.vocabulary)
   if puzzle.is_solved_by(board.line) { board.line } else { none }
 }
 
@@ -111,6 +184,7 @@ spec fn is_as_cheap(kept: List<Piece>?, line: [Piece]) -> Bool {
 }
 
 pub fn Progress.keep_if_best(edit self, puzzle: Puzzle, board: Board) {
+  require board.vocabulary == puzzle.vocabulary
   claim if not solves(board.line, puzzle) { identical(self, old self) }
   claim identical(self, Progress { ..old self, best: @best })
 

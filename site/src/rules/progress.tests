@@ -1,5 +1,6 @@
-import ./board { max_tiles }
-import ./helpers { line }
+import ./helpers { line, made_up_words }
+import ./puzzle { Unspellable }
+import ./vocabulary { Unteachable }
 
 fn on_board(text: Str) -> Board {
   Board.of(line(text), max_tiles) catch _ { panic("no board holds {text}") }
@@ -68,5 +69,81 @@ test "each message has the best prize of its tries, through any saving and loadi
     progress.keep_if_best(puzzles[at], on_board(text))
     progress = json.decode<Progress>(json.encode(progress))
     expect puzzles.map(puzzle => progress.prize(puzzle)) == won
+  }
+}
+
+const fourteen = "A ".repeat(14).trim()
+
+test "teaching is refused if any Own words sheet would have too many readings" {
+  for message in ["", "BE MINE", "FORGOTTEN WORDS"] {
+    var progress = Progress()
+    progress.keep_draft("own:{message}", line(fourteen))
+    expect progress.teach(["JO", "AA"]) fails Obstacle.sheet(message)
+    expect progress.vocabulary() == built_in
+  }
+}
+
+test "neither a story's sheet nor a damaged one is in the way of teaching" {
+  var progress = Progress { drafts: Map.of(["(("], text => ("own:", text)) }
+  progress.keep_draft("story:WING", line(fourteen))
+  progress.teach(["AA"])
+  expect progress.draft("story:WING", 14) == Board.of(line(fourteen), 14)
+}
+
+test "teaching is refused if the open message would be" {
+  var progress = Progress { own_message: fourteen }
+  expect progress.teach(["AA"]) fails Obstacle.tangles_message(fourteen)
+}
+
+test "a message that would still be refused teaches nothing" {
+  var progress = Progress { taught: made_up_words(49) }
+  before = copy progress
+  expect progress.teach_message(words_of("make me the happiest man")) fails Unspellable.too_long
+  expect progress.teach_message(words_of("aa ".repeat(7))) fails Unspellable.too_tangled
+  expect progress.teach_message(["JO", "X"]) fails Unteachable { word: "X", flaw: :too_short }
+  expect progress.teach_message(["JO", "AL"]) fails Unteachable { word: "AL", flaw: :list_full }
+  expect progress == before
+
+  progress.teach_message(["JO", "JO"])
+  expect progress.own_message == "JO JO" and progress.taught.size == 50
+}
+
+test "a sheet that waits for a forgotten word is kept from later words too" {
+  var progress = Progress { taught: ["JO"] }
+  waiting = line("J O {fourteen}")
+  progress.keep_draft("own:JO {fourteen}", waiting)
+  progress.forget("JO")
+  progress.teach(["AA"])
+  expect progress.teach(["JO"]) fails Obstacle.sheet("JO {fourteen}")
+  progress.forget("AA")
+  progress.teach(["JO"])
+  expect progress.draft("own:JO {fourteen}", 16).line == waiting
+}
+
+type Lesson = teach | forget | lay | open
+
+// Runs of As come near the limit on readings with any of these words, and pass it with a few.
+test "no run of lessons loses a sheet or the open message" (steps: [(Lesson, u8); 12]) {
+  words: List<Text> = ["AA", "AAA", "A'A", "AAAA"]
+  sheets: List<Text> = ["own:", "own:AA", "story:WING"]
+  var progress = Progress(), laid = Map<Text, List<Piece>>()
+  for (lesson, pick) in steps {
+    (word, sheet) = (words[Int(pick) % 4], sheets[Int(pick) % 3])
+    run = "A ".repeat(8 + Int(pick) % 7)
+    match lesson {
+      :teach => progress.teach([word]) catch _ { continue }
+      :forget => progress.forget(word) catch _ { continue }
+      :open => progress.teach_message(words_of(run + word)) catch _ { continue }
+      :lay => {
+        board = Board.of(line(run), 16, progress.draft(sheet, 16).vocabulary) catch _ { continue }
+        progress.keep_draft(sheet, board.line)
+        laid[sheet] = board.line
+      }
+    }
+
+    progress = json.decode<Progress>(json.encode(progress))
+    for name, kept in laid { expect progress.draft(name, 16).line == kept }
+    expect (puzzle_for(progress.own_message, progress.vocabulary())?.text() else "")
+      == progress.own_message
   }
 }

@@ -31,7 +31,7 @@ pub fn decode(code: Str) -> Riddle? {
 
   bytes = try codec.from_base64_exact(code, codec.base64_url_safe)
   (arrangement, message) = (try bytes.utf8()).cut(':')
-  board = try load_board(arrangement, max_tiles)
+  board = try load_board(arrangement, max_tiles, built_in)
   if board.line.is_empty() { return none }
 
   Riddle(board.line, words_of(try message))

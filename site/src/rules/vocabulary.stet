@@ -98,6 +98,11 @@ pub fn Vocabulary.of(words: [Text]) -> Vocabulary {
 
 pub fn Vocabulary.knows(self, word: Str) -> Bool { is_built_in(word) or @taught.has(word) }
 
+// Each of the message's unknown words, once.
+pub fn Vocabulary.unknown_in(self, message: [Text]) -> List<Text> {
+  Set.of(message).keys().filter(word => not @knows(word))
+}
+
 pub fn Vocabulary.teach(edit self, word: Str) {
   claim succeeds == (is_teachable(word) and not old @knows(word) and old @taught.size < 50)
   claim if fails { identical(self, old self) } else { @taught == old @taught + [word] }
