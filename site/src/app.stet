@@ -34,7 +34,7 @@ view Page() {
 }
 
 view Stage() {
-  live said = speech(bench.line, game.message)
+  live said = speech(bench.line, game.message, bench.vocabulary)
 
   <div class="stage">
     <Scenery hour={game.scene?.hour else :morning}/>

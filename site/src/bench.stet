@@ -17,6 +17,7 @@ pub var refusal: Refusal? = none
 
 pub live line = @work.board.line
 pub live allowance = @work.board.allowance
+pub live vocabulary = @work.board.vocabulary
 pub live tiles_used = @work.board.tiles_used()
 pub live selected = @work.focus
 pub live can_undo = @history.can_undo()
@@ -51,10 +52,16 @@ pub fn open_own(puzzle: Puzzle?) {
   change_sheet()
 }
 
-// Another tab has saved something. If it changed this sheet, the history is dropped too, since Undo
-// would erase that tab's work.
+// Another tab has saved something, or the taught words have changed. If that changed this sheet,
+// the history is dropped too, since Undo would erase the other tab's work.
 pub fn catch_up() {
-  if game.sheet_name != @work.sheet_name or game.draft() != @work.board { change_sheet() }
+  board = game.draft()
+  if game.sheet_name != @work.sheet_name or board.line != @line {
+    change_sheet()
+  } else if board != @work.board {
+    @work.board = board
+    @refusal = none
+  }
 }
 
 fn change_sheet() {
@@ -93,13 +100,27 @@ pub fn select(index: Int) {
 }
 
 pub fn step_back() {
-  @history.undo(edit @work)
-  finish_change()
+  var earlier = copy @work
+  @history.undo(edit earlier)
+  if not restore(earlier) { @history.redo(edit earlier) }
 }
 
 pub fn step_forward() {
-  @history.redo(edit @work)
+  var later = copy @work
+  @history.redo(edit later)
+  if not restore(later) { @history.undo(edit later) }
+}
+
+// A step was checked against the words that Robin knew then. Returns false if it no longer fits.
+fn restore(step: Work) -> Bool {
+  board = Board.of(step.board.line, @allowance, @vocabulary) catch _ {
+    @refusal = :outgrown
+    return false
+  }
+
+  @work = Work { ..step, board }
   finish_change()
+  true
 }
 
 fn finish_change() {

@@ -3,9 +3,10 @@ import storage
 import ./bench
 import ./rules/album { Album }
 import ./rules/board { Board, max_tiles }
-import ./rules/progress { Progress }
-import ./rules/puzzle { Puzzle, words_of }
+import ./rules/progress { Progress, own_prefix, puzzle_for }
+import ./rules/puzzle { Puzzle }
 import ./rules/story { scenes }
+import ./rules/vocabulary { built_in }
 
 live saved = storage.slot("proposal-in-pieces", Progress(), on.outside_change: bench.catch_up())
 
@@ -15,7 +16,8 @@ pub var scene_index: Int? = @saved.value.scene.map(index => index.clamp(0, scene
 
 // Only one message of the player's own is saved, so every tab shows that one.
 live own_message = @saved.value.own_message
-pub live own_puzzle: Puzzle? = puzzle_for(@own_message)
+pub live own_vocabulary = @saved.value.vocabulary()
+pub live own_puzzle: Puzzle? = puzzle_for(@own_message, @own_vocabulary)
 
 pub live scene = @scene_index.map(index => scenes[index])
 live story_puzzles = scenes.map(each => each.puzzle())
@@ -25,11 +27,7 @@ pub live message: List<Text> = @puzzle?.message else []
 pub live prizes = @story_puzzles.map(each => @saved.value.prize(each))
 
 // A player's message may be one of the story's too, and it has a sheet of its own even then.
-pub live sheet_name = "{if @scene is none { "own" } else { "story" }}:{@message.join(" ")}"
-
-fn puzzle_for(typed: Str) -> Puzzle? {
-  Puzzle(words_of(typed)) catch _ { return none }
-}
+pub live sheet_name = "{if @scene is none { own_prefix } else { "story:" }}{@message.join(" ")}"
 
 pub fn choose_own(chosen: Puzzle?) {
   text = chosen?.text() else ""
@@ -41,6 +39,16 @@ pub fn choose(index: Int?) {
   @saved.change(it => it.scene = index)
 }
 
+pub fn teach(word: Str) {
+  @saved.change(it => it.teach([word]))
+  bench.catch_up()
+}
+
+pub fn forget(word: Str) {
+  @saved.change(it => it.forget(word))
+  bench.catch_up()
+}
+
 pub fn album() -> Album { Album.of(@saved.value) }
 
 pub fn draft() -> Board {
@@ -50,6 +58,9 @@ pub fn draft() -> Board {
 pub fn keep(board: Board) {
   (sheet, for_prize) = (@sheet_name, @story_puzzle)
   @saved.change(it => {
+    // Another tab may have just taught a word that would take this board over its limits.
+    if it.vocabulary_for(sheet) != board.vocabulary { return }
+
     it.keep_draft(sheet, board.line)
     if for_prize is some(solving) { it.keep_if_best(solving, board) }
   })

@@ -52,3 +52,28 @@ pub fn open_sheet(arrangement: Str, width: Int) -> BrowserTab {
   wait(1s)
   tab
 }
+
+// Teaches a word in the list, and returns the notice, which is empty if all went well.
+pub fn teach(tab: BrowserTab, word: Str) -> ignorable Text {
+  tab.click("Taught words")
+  tab.type("A word to teach", word)
+  tab.click("Teach")
+  close_with(tab, "dialog .problem")
+}
+
+pub fn forget(tab: BrowserTab, word: Str) -> ignorable Text {
+  tab.click("Taught words")
+  tab.click("Forget {word}")
+  close_with(tab, "dialog .problem")
+}
+
+pub fn taught(tab: BrowserTab) -> Text {
+  tab.click("Taught words")
+  close_with(tab, ".taught span")
+}
+
+fn close_with(tab: BrowserTab, selector: Str) -> Text {
+  text = text_of(tab, selector)
+  tab.click("Close")
+  text
+}

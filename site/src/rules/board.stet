@@ -16,7 +16,10 @@ const max_readings = 500
 pub const max_nesting = 3
 
 pub type Allowance = Int where 1 <= it <= max_tiles
-pub type Refusal = out_of_tiles | too_many_readings | too_deep | impossible
+
+// An arrangement is outgrown if it once fitted, and words that were taught since give it too many
+// readings.
+pub type Refusal = out_of_tiles | too_many_readings | too_deep | impossible | outgrown
 
 // The limits as README.md gives them. The numbers are written out again so that a slip in one of
 // the constants above fails a proof.

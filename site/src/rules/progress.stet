@@ -81,7 +81,7 @@ pub const own_prefix = "own:"
 pub fn Progress.vocabulary(self) -> Vocabulary { Vocabulary.of(@taught) }
 
 // The story uses only built-in words.
-fn Progress.vocabulary_for(self, sheet: Str) -> Vocabulary {
+pub fn Progress.vocabulary_for(self, sheet: Str) -> Vocabulary {
   if sheet.starts_with(own_prefix) { @vocabulary() } else { built_in }
 }
 

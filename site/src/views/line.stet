@@ -79,6 +79,7 @@ fn explain(refusal: Refusal) -> Text {
     :out_of_tiles => "You can't afford another tile. Remove one, and let a position do its work."
     :too_many_readings => "That could be read in too many ways for Robin to list them all. Laying or grouping the pieces in another order may work."
     :too_deep => "A tile inside more than {max_nesting} others would be too small to read."
+    :outgrown => "With the words that Robin has learned since, that could be read in too many ways."
     :impossible => ""
   }
 }

@@ -10,6 +10,7 @@
   box-shadow: 0 6px 18px #23301a30;
 }
 
+header { display: flex; align-items: center; justify-content: space-between }
 p { margin: 0 }
 .eyebrow { color: var(--soft-ink); font-size: 0.72rem; font-weight: 700; letter-spacing: 0.08em; text-transform: uppercase }
 .setting { font: 1rem / 1.3 var(--font-heading) }

@@ -8,6 +8,7 @@ import ../rules/puzzle { Puzzle, Unspellable, words_of }
 import ../rules/story { Scene, scenes }
 import ./challenge { Challenge }
 import ./keepsake { Keepsake }
+import ./lessons { TaughtWords }
 
 pub view SceneCard(scene: Scene, index: Int) {
   var shows_keepsake = false
@@ -34,7 +35,10 @@ pub view SceneCard(scene: Scene, index: Int) {
 
 pub view OwnWordsCard() {
   <section class="task" aria-label="Your message" tabindex="-1">
-    <p class="eyebrow">"Your own words"</p>
+    <header>
+      <p class="eyebrow">"Your own words"</p>
+      <TaughtWords/>
+    </header>
     if game.own_puzzle is some(puzzle) {
       <p class="setting">"It can be done, with not a tile to spare."</p>
       <Challenge key={puzzle.text()} puzzle={puzzle} prize={prize_for(puzzle, bench.line)}>
