@@ -4,7 +4,6 @@ import ./game
 import ./rules/board { Board, Refusal, max_tiles }
 import ./rules/moves { Move }
 import ./rules/pieces { Position }
-import ./rules/puzzle { Puzzle }
 import ./rules/tiles { Tile }
 
 data Work { sheet_name: Text, board: Board, focus: Int }
@@ -43,12 +42,6 @@ pub fn open(scene_index: Int?) {
   if scene_index == game.scene_index { return }
 
   game.choose(scene_index)
-  change_sheet()
-}
-
-// Sets the player's own message, or with none, lets them say anything.
-pub fn open_own(puzzle: Puzzle?) {
-  game.choose_own(puzzle)
   change_sheet()
 }
 

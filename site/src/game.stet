@@ -29,9 +29,22 @@ pub live prizes = @story_puzzles.map(each => @saved.value.prize(each))
 // A player's message may be one of the story's too, and it has a sheet of its own even then.
 pub live sheet_name = "{if @scene is none { own_prefix } else { "story:" }}{@message.join(" ")}"
 
-pub fn choose_own(chosen: Puzzle?) {
-  text = chosen?.text() else ""
-  @saved.change(it => it.own_message = copy text)
+// Opens a message of the player's own, and teaches Robin any of its words that she doesn't know.
+pub fn choose_own(words: [Text]) {
+  @saved.change(it => it.teach_message(words))
+  bench.catch_up()
+}
+
+// This fails as `choose_own` would, but changes nothing.
+pub fn rehearse_own(words: [Text]) {
+  var trial = copy @saved.value
+  trial.teach_message(words)
+}
+
+// Lets the player say anything.
+pub fn close_own() {
+  @saved.change(it => it.own_message = "")
+  bench.catch_up()
 }
 
 pub fn choose(index: Int?) {

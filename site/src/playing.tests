@@ -13,6 +13,8 @@ pub fn ask_for(tab: BrowserTab, message: Str) {
   tab.click("Make a puzzle")
 }
 
+pub const accept_offer = "Teach her and make the puzzle"
+
 // Presses a button for each word: a position's, or else a tile's, as in "W G in".
 pub fn play(tab: BrowserTab, steps: Str) {
   for step in steps.words() {

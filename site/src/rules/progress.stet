@@ -122,6 +122,8 @@ pub fn Progress.teach(edit self, words: [Text]) {
   claim if fails { identical(self, old self) }
   claim identical(self, Progress { ..old self, taught: @taught })
 
+  if words.is_empty() { return }
+
   known = @vocabulary()
   var wider = copy known
   for word in words { wider.teach(word) }

@@ -5,6 +5,7 @@ import ../rules/hearing { letters_spelled }
 import ../rules/notation
 import ../rules/progress { Prize }
 import ../rules/puzzle { Puzzle }
+import ../rules/vocabulary { letters_in }
 import ./panel { Panel }
 
 // The children are more buttons for the footer.
@@ -40,12 +41,13 @@ view Message(puzzle: Puzzle, is_hinted: Bool) {
 
   <h2 class="message" aria-label="Spell {puzzle.text()}">
     for at, word in puzzle.message key at {
-      start = puzzle.message[..at].sum(earlier => earlier.size)
       <span class="word">
         for i, letter in word.bytes key i {
+          // An apostrophe lights up with the letter after it.
+          place = letters_in(puzzle.message[..at].join("") + word[..i]).size
           <span
-            class.spelled={start + i < @spelled}
-            data-hint={if is_hinted { @hints[start + i].name }}
+            class.spelled={place < @spelled}
+            data-hint={if is_hinted and letter != '\'' { @hints[place].name }}
           >
             "{Char(letter)}"
           </span>

@@ -3,12 +3,14 @@ import icons { Icon }
 import ../bench
 import ../game
 import ../rules/board { max_tiles }
-import ../rules/progress { prize_for }
-import ../rules/puzzle { Puzzle, Unspellable, words_of }
+import ../rules/progress { Obstacle, prize_for }
+import ../rules/puzzle { Unspellable, words_of }
+import ../rules/reading { Words }
 import ../rules/story { Scene, scenes }
+import ../rules/vocabulary { Unteachable }
 import ./challenge { Challenge }
 import ./keepsake { Keepsake }
-import ./lessons { TaughtWords }
+import ./lessons { TaughtWords, explain_obstacle, explain_word }
 
 pub view SceneCard(scene: Scene, index: Int) {
   var shows_keepsake = false
@@ -42,7 +44,7 @@ pub view OwnWordsCard() {
     if game.own_puzzle is some(puzzle) {
       <p class="setting">"It can be done, with not a tile to spare."</p>
       <Challenge key={puzzle.text()} puzzle={puzzle} prize={prize_for(puzzle, bench.line)}>
-        <button class="small" on.click={bench.open_own(none)}>"New message"</button>
+        <button class="small" on.click={game.close_own()}>"New message"</button>
       </Challenge>
     } else {
       <p class="setting">
@@ -55,15 +57,18 @@ pub view OwnWordsCard() {
 
 view MessageForm() {
   var typed = ""
-  var problem: Unspellable? = none
+  var asked: Words? = none
+  live unknown = game.own_vocabulary.unknown_in(@asked else [])
+  live problem = if @asked is some(message) { problem_with(message) } else { none }
 
   fn submit() {
-    puzzle = Puzzle(words_of(@typed)) catch reason {
-      @problem = reason
-      return
-    }
+    @asked = words_of(@typed)
+    if @unknown.is_empty() { make_puzzle() }
+  }
 
-    bench.open_own(puzzle)
+  fn make_puzzle() {
+    // If this is refused, `problem` says why.
+    game.choose_own(words_of(@typed)) catch _ { return }
   }
 
   <form on.submit={submit()}>
@@ -73,19 +78,41 @@ view MessageForm() {
       maxlength="120"
       autocomplete="off"
       value={edit @typed}
-      on.input={@problem = none}
+      on.input={@asked = none}
     />
     <button class="primary">"Make a puzzle"</button>
   </form>
   <p class="problem" role="alert">
-    if @problem is some(problem) { {explain(problem)} }
+    if not @unknown.is_empty() { <span>"Robin doesn't know {listed(@unknown)}. "</span> }
+    if @problem is some(problem) { {problem} }
   </p>
+  if not @unknown.is_empty() and @problem is none {
+    <div class="offer">
+      <span>"Mend any typo, or"</span>
+      <button on.click={make_puzzle()}>"Teach her and make the puzzle"</button>
+    </div>
+  }
+}
+
+fn listed(words: [Text]) -> Text { words.map(word => "“{word}”").join(" or ") }
+
+// Why the message would be refused, even with its words taught.
+fn problem_with(message: [Text]) -> Text? {
+  game.rehearse_own(message) catch reason {
+    return match reason {
+      Unspellable(it) => explain(it)
+      Unteachable(it) => explain_word(it)
+      Obstacle(it) => explain_obstacle(it)
+    }
+  }
+
+  none
 }
 
 fn explain(problem: Unspellable) -> Text {
   match problem {
     :blank => "Type a few words first."
-    :unknown_word(word) => "Robin doesn't know “{word}”. Help has a list of the words."
+    :unknown_word(word) => "Robin doesn't know “{word}”."
     :too_long => "That would take more than {max_tiles} tiles. Try something shorter."
     :too_tangled => "That comes out too tangled for Robin to read. Try something shorter."
   }
