@@ -6,33 +6,65 @@ import ./pieces { Piece }
 import ./progress { load_board }
 import ./puzzle { words_of }
 import ./reading { Words, is_reading, readings }
-import ./vocabulary { built_in }
+import ./vocabulary { Vocabulary, built_in }
 
 // The message is what the sender meant. It only decides which of the readings is said first.
-pub type Riddle { pub readonly line: List<Piece>, pub readonly message: Words }
+pub type Riddle {
+  pub readonly line: List<Piece>,
+  pub readonly message: Words,
+  pub readonly vocabulary: Vocabulary,
+}
   // Anyone can decode a link, so it holds no words that its tiles don't say.
-  claim @message.is_empty() or is_reading(@line, @message, built_in)
+  claim @message.is_empty() or is_reading(@line, @message, @vocabulary)
+  claim every word in @vocabulary.taught {
+    any words: Words { is_reading(@line, words, @vocabulary) and words.has(word) }
+  }
 
-pub fn Riddle.new(line: [Piece], message: [Text]) -> Riddle {
+pub fn Riddle.new(line: [Piece], message: [Text], vocabulary: Vocabulary = built_in) -> Riddle {
   claim result.line == line
-  claim if is_reading(line, message, built_in) { result.message == message }
+  claim if is_reading(line, message, vocabulary) { result.message == message }
 
-  Riddle { line, message: if readings(line).has(message) { message } else { [] } }
+  // The words that are left out make no difference.
+  claim every words: Words {
+    is_reading(line, words, result.vocabulary) == is_reading(line, words, vocabulary)
+  }
+
+  found = readings(line, vocabulary)
+  said = vocabulary.taught.filter(word => found.any(words => words.has(word)))
+  Riddle {
+    line,
+    message: if found.has(message) { message } else { [] },
+    vocabulary: Vocabulary.of(said),
+  }
 }
 
-// This is in base64 so that the link doesn't give the answer away.
+// This is "WORDS;arrangement:MESSAGE", in base64 so that the link doesn't give the answer away. Any
+// taught words come first, so that a link which is cut short can't open without them.
 pub fn Riddle.code(self) -> Text {
-  codec.base64_url("{notation.write(@line)}:{@message.join(" ")}")
+  taught = if @vocabulary.taught.is_empty() { "" } else { "{@vocabulary.taught.join(" ")};" }
+  codec.base64_url("{taught}{notation.write(@line)}:{@message.join(" ")}")
 }
 
 pub fn decode(code: Str) -> Riddle? {
   // Whatever the link says, its readings are few enough to be shown.
-  claim if result is some(riddle) { may_lay(riddle.line, 16, built_in) }
+  claim if result is some(riddle) { may_lay(riddle.line, 16, riddle.vocabulary) }
 
   bytes = try codec.from_base64_exact(code, codec.base64_url_safe)
-  (arrangement, message) = (try bytes.utf8()).cut(':')
-  board = try load_board(arrangement, max_tiles, built_in)
+  (front, message) = (try bytes.utf8()).cut(':')
+  (taught, arrangement) = if front.cut(';') is (words, some(rest)) {
+    (words, rest)
+  } else {
+    ("", front)
+  }
+
+  var vocabulary = built_in
+  for word in taught.words() {
+    vocabulary.teach(word) catch _ { return none }
+  }
+
+  board = try load_board(arrangement, max_tiles, vocabulary)
   if board.line.is_empty() { return none }
 
-  Riddle(board.line, words_of(try message))
+  riddle = Riddle(board.line, words_of(try message), vocabulary)
+  if riddle.vocabulary == vocabulary { riddle } else { none }
 }

@@ -1,4 +1,5 @@
-import ./helpers { line, most_readings }
+import ./helpers { line, made_up_words, most_readings, wordy_line, wordy_vocabulary }
+import ./speech { speech }
 
 test "a riddle reads back from its code" {
   for message in ["", "be mine"] {
@@ -23,4 +24,45 @@ test "a board at any of its limits can be sent" {
     riddle = Riddle(line(text), [])
     expect decode(riddle.code()) == riddle
   }
+}
+
+test "a link whose words break a rule or a limit is damaged" {
+  expect decode(codec.base64_url("AA;{"A ".repeat(13)}:")) is not none
+  for text in [
+    "AA;{"A ".repeat(14)}:",
+    "X;X:",
+    "ROSE;R O S E:",
+    "JO JO;J O:",
+    "JO';J O:",
+    "R2;R:",
+    "JO TINA;J O:",
+    "{"MOON".repeat(5)}S;{"moon ".repeat(5)} S:",
+    "{made_up_words(51).join(" ")};Q A A:",
+  ] {
+    expect decode(codec.base64_url(text)) is none
+  }
+}
+
+test "a link that's cut short is damaged, or else has the same readings" {
+  sent = Riddle(line("J O (T in A)"), ["JO", "TINA"], Vocabulary.of(["JO", "TINA"]))
+  for size in 0..sent.code().size {
+    opened = decode(sent.code()[..size]) else continue
+    expect opened.line == sent.line and opened.vocabulary == sent.vocabulary
+  }
+}
+
+test "a friend is told just what the sender was, and is sent no other word" (
+  tiles: [u8; 3],
+  picks: [u8; 8],
+  first: u8,
+) {
+  (given, vocabulary) = (wordy_line(tiles), wordy_vocabulary(picks))
+  _ = board.Board.of(given, 16, vocabulary) catch _ { return }
+  all = readings(given, vocabulary)
+  message = all.get(Int(first) % (all.size + 1)) else []
+
+  opened = decode(Riddle(given, message, vocabulary).code()) else panic("the link is damaged")
+  expect speech(opened.line, opened.message, opened.vocabulary)
+    == speech(given, message, vocabulary)
+  expect opened.vocabulary.taught.all(word => all.flatten().has(word))
 }

@@ -14,12 +14,12 @@ import ./panel { Panel }
 
 pub view SendRiddle(on.close) {
   <Panel title="Send it as a riddle" on.close={on.close()}>
-    if bench.line.is_empty() or readings(bench.line).is_empty() {
+    if bench.line.is_empty() or readings(bench.line, bench.vocabulary).is_empty() {
       <p>"Lay out something that Robin can read, and you'll get a link to send."</p>
     } else {
       <Strip line={bench.line}/>
       <p>"Whoever opens this link sees only the tiles, until they ask Robin to read them."</p>
-      <Link code={Riddle(bench.line, game.message).code()}/>
+      <Link code={Riddle(bench.line, game.message, bench.vocabulary).code()}/>
     }
   </Panel>
 }
@@ -66,7 +66,7 @@ view Reveal(received: Riddle) {
   <Strip line={received.line}/>
   <div class="look"><LookCloser line={received.line}/></div>
   if @is_read {
-    said = speech(received.line, received.message)
+    said = speech(received.line, received.message, received.vocabulary)
     <div class="perch">
       <Bubble speech={said}/>
       <Robin mood={said.mood()}/>

@@ -1,6 +1,7 @@
 import codec
-import test_tabs { css, open_tab }
-import ../playing { ask_for, laid, open_own_words, play, text_of }
+import test_tabs { BrowserTab, css, open_tab }
+import ../playing { ask_for, laid, open_own_words, play, taught, teach, text_of }
+import ../rules/helpers { happy_yes }
 
 with test_tabs
 
@@ -49,4 +50,49 @@ test "there's no link for gibberish, and a broken link is explained" {
     expect tab.has_text(css("dialog"), "Lay out something") and not tab.is_visible("Copy link")
     tab.click("Close")
   }
+}
+
+fn code_in(tab: BrowserTab) -> Text { tab.value("Link").cut('=').1 else "" }
+
+test "a link carries just the taught words that it says, and teaches the friend nothing" {
+  set_time_limit(120s)
+  tab = open_own_words()
+  for word in ["Simone", "Simon", "Tina"] { teach(tab, word) }
+  ask_for(tab, "Be mine, Simone")
+  play(tab, "bee M E in S I M E on")
+  expect text_of(tab, "#tiles-left") == "0 of 7 tiles left"
+  tab.click("Share")
+  expect code_in(tab) == codec.base64_url("SIMONE;bee (M in E) S I (M on E):BE MINE SIMONE")
+
+  friend = open_tab("/", browser: "phone")
+  friend.click("Own words")
+  teach(friend, "Sim")
+  friend.visit("/?riddle={code_in(tab)}")
+  expect not friend.screen().contains("SIMONE")
+  friend.click("Ask Robin")
+  expect text_of(friend, "dialog .reading, dialog .others b")
+    == "“BE MINE SIMONE” | BEE MINE SIMONE"
+  expect text_of(friend, "dialog .answer") == happy_yes
+  friend.click("Play the game")
+  expect taught(friend) == "SIM"
+}
+
+test "an old link isn't read with the friend's own words" {
+  friend = open_own_words()
+  teach(friend, "Tina")
+  friend.visit("/?riddle={codec.base64_url("(T in A):")}")
+  friend.click("Ask Robin")
+  expect text_of(friend, "dialog .reading, dialog .others b") == "“TIN A”"
+
+  friend.visit("/?riddle={codec.base64_url("AA;{"A ".repeat(14)}:")}")
+  expect friend.has_text(css("dialog"), "This link has lost some of its pieces.")
+}
+
+test "a link from the story carries no taught word" {
+  tab = open_own_words()
+  teach(tab, "Tina")
+  tab.click("Message 1")
+  play(tab, "T A in")
+  tab.click("Share")
+  expect code_in(tab) == codec.base64_url("(T in A):")
 }
