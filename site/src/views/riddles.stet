@@ -5,6 +5,7 @@ import ../art/characters { Robin }
 import ../art/picture { Strip }
 import ../bench
 import ../game
+import ../rules/puzzle { words_of }
 import ../rules/reading { readings }
 import ../rules/riddle { Riddle }
 import ../rules/speech { speech }
@@ -13,13 +14,30 @@ import ./closer { LookCloser }
 import ./panel { Panel }
 
 pub view SendRiddle(on.close) {
+  var chosen = ""
+  live found = readings(bench.line, bench.vocabulary).map(words => words.join(" "))
+  live first = if game.message.is_empty() { words_of(@chosen) } else { game.message }
+
   <Panel title="Send it as a riddle" on.close={on.close()}>
-    if bench.line.is_empty() or readings(bench.line, bench.vocabulary).is_empty() {
+    if bench.line.is_empty() or @found.is_empty() {
       <p>"Lay out something that Robin can read, and you'll get a link to send."</p>
     } else {
       <Strip line={bench.line}/>
       <p>"Whoever opens this link sees only the tiles, until they ask Robin to read them."</p>
-      <Link code={Riddle(bench.line, game.message, bench.vocabulary).code()}/>
+      if game.message.is_empty() and @found.size > 1 {
+        <label>
+          "Robin says this first"
+          // Another tab may have changed the sheet since the choice was made.
+          <select
+            value={if @found.has(@chosen) { @chosen } else { @found[0] }}
+            on.change={@chosen = value}
+          >
+            for reading in @found { <option value={reading}>{reading}</option> }
+          </select>
+        </label>
+      }
+      code = Riddle(bench.line, @first, bench.vocabulary).code()
+      <Link key={code} code={code}/>
     }
   </Panel>
 }

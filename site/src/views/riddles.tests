@@ -96,3 +96,30 @@ test "a link from the story carries no taught word" {
   tab.click("Share")
   expect code_in(tab) == codec.base64_url("(T in A):")
 }
+
+test "with no message, the sender chooses which reading is said first" {
+  tab = open_own_words()
+  play(tab, "W I L L ewe M A R R Y M E")
+  for button in ["Share", "Copy link"] { tab.click(button) }
+  expect tab.value(css("select")) == "WILL EWE MARRY ME"
+  tab.type("Robin says this first", "WILL YOU MARRY ME")
+  expect not tab.is_visible("Copied.")
+
+  friend = open_tab("/?riddle={code_in(tab)}", browser: "phone")
+  friend.click("Ask Robin")
+  expect text_of(friend, "dialog .reading") == "“WILL YOU MARRY ME”"
+  expect text_of(friend, "dialog .others li") == "WILL EWE MARRY ME You'd have to ask the ewe."
+}
+
+test "the choice follows another tab's changes, and isn't offered with a message" {
+  (tab, other) = (open_own_words(), open_own_words())
+  play(tab, "bee")
+  tab.click("Share")
+  tab.type(css("select"), "BE")
+  play(other, "M E")
+  expect tab.value(css("select")) == "BEE ME" and code_in(tab) == codec.base64_url("bee M E:")
+
+  ask_for(other, "be")
+  play(other, "bee")
+  expect tab.count(css("select")) == 0 and code_in(tab) == codec.base64_url("bee:BE")
+}
