@@ -47,9 +47,10 @@
 }
 
 @media (width < 640px) {
-  :root { --gutter: 0.6rem; --line-height: 104px }
+  :root { --gutter: 0.6rem; --line-height: 104px; scroll-padding-top: 3.5rem }
   .stage { padding-block: 0.6rem }
   .perch { grid-template: minmax(190px, auto) / minmax(0, 1fr) 96px }
+  .workbench { gap: 0.25rem; padding-block: 0.3rem }
   .meadow { position: relative; display: block }
   .meadow .hedgehog { position: absolute; z-index: 1; top: -10px; left: 4px; width: 54px }
 }

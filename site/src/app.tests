@@ -1,5 +1,5 @@
-import test_tabs { css, open_tab }
-import ./playing { laid, open_own_words, play, text_of }
+import test_tabs { BrowserTab, css, open_blank_tab, open_tab, wait }
+import ./playing { accept_offer, ask_for, laid, open_own_words, play, text_of }
 
 with test_tabs
 
@@ -14,6 +14,65 @@ test "the widest piece and a long reading fit a small phone" {
   for selector in ["html", ".sheet", ".masthead", ".workbench"] {
     expect not tab.overflows_horizontally(css(selector))
   }
+}
+
+// At the foot of the page, each of these is wholly in the window, and below the one before it.
+fn expect_in_sight(tab: BrowserTab, selectors: [Text]) {
+  tab.scroll_by(css(".tray"), 0, 1000)
+  wait(1s)
+  var bottom = 0.0
+  for selector in selectors {
+    box = tab.bounding_box(css(selector))
+    expect box.y >= bottom
+    bottom = box.y + box.height
+  }
+
+  // The window scrolls by whole pixels.
+  expect bottom.round() <= 800.0
+}
+
+test "on a phone, the message and the sheet are in sight with the end of the tray" {
+  set_time_limit(120s)
+  house = "[aria-label='Add house']"
+  tab = open_own_words()
+  tab.resize(390, 800)
+  ask_for(tab, "Will you be my husband")
+  play(tab, "W I L L ewe bee M Y house")
+  expect_in_sight(tab, [".message", ".reading", "#sheet", house])
+
+  // This message takes two rows, and the last tile is refused with a notice.
+  tab.click("Message 12")
+  play(tab, "M A R R Y M E star under S S in P ring A house house")
+  expect_in_sight(tab, [".message", "#sheet", house])
+}
+
+fn expect_on_card(tab: BrowserTab) {
+  card = tab.bounding_box(css(".task"))
+  for box in tab.bounding_boxes(css(".task input, .task button, .task span")) {
+    expect card.x < box.x and box.x + box.width < card.x + card.width
+    expect card.y < box.y and box.y + box.height < card.y + card.height
+  }
+
+  expect not tab.overflows_horizontally(css("html"))
+}
+
+test "on the narrowest phone, a finger teaches the widest word, and it all stays on the card" {
+  widest = "MOON".repeat(5)
+  tab = open_blank_tab()
+  tab.add_touch_screen()
+  tab.resize(320, 800)
+  tab.visit("/")
+  tab.tap("Own words")
+  expect_on_card(tab)
+  tab.type("A message of your own", "Tina, {widest}")
+  for button in ["Make a puzzle", accept_offer, "New message"] {
+    tab.tap(button)
+    expect_on_card(tab)
+  }
+
+  for button in ["Taught words", "Forget TINA"] { tab.tap(button) }
+  expect text_of(tab, ".taught span") == widest
+  expect not tab.overflows_horizontally(css("dialog, .taught"))
 }
 
 test "the game goes on when nothing can be saved" {

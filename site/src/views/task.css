@@ -1,5 +1,6 @@
 .task {
-  display: grid;
+  display: flex;
+  flex-direction: column;
   grid-area: task;
   align-self: center;
   gap: 0.35rem;

@@ -27,7 +27,8 @@
 }
 
 @media (width < 640px) {
-  .position { flex-direction: column; gap: 0; padding: 4px 2px 2px; font-size: 0.9rem }
+  .tools { row-gap: 0.1rem }
+  .position { flex-direction: column; gap: 0; padding: 2px 2px 0; font-size: 0.9rem }
   .preview { --unit: calc(38px / var(--extent)); width: 38px; height: 38px }
   .tool { padding: 4px 0; font-size: 0.68rem }
 }

@@ -31,6 +31,7 @@
 }
 
 @media (width < 560px) {
+  .tray { gap: 0.4rem }
   .letters { grid-template-columns: repeat(9, minmax(0, 1fr)) }
   .names { font-size: 0.62rem }
 }
