@@ -4,7 +4,7 @@ import ../art/picture { Picture }
 import ../keys
 import ../rules/notation
 import ../rules/reading { readings }
-import ../rules/vocabulary { all_words }
+import ../rules/vocabulary { all_words, max_letters, max_taught }
 import ./panel { Panel }
 
 const examples: List<Text> = [
@@ -33,15 +33,47 @@ pub view Help(on.close) {
       <li>"Robin shows every reading. If any of them is your message, you've said it."</li>
     </ul>
     <details>
+      <summary>"Teaching Robin words, and sending them"</summary>
+      <Teaching/>
+    </details>
+    <details>
       <summary>"Keys"</summary>
       <p>"Type a letter to lay its tile."</p>
       <shortcuts.Sheet commands={keys.commands}/>
     </details>
     <details>
-      <summary>"The {all_words.size.with_commas()} words that Robin knows"</summary>
+      <summary>
+        "The {all_words.size.with_commas()} words that Robin knows without being taught"
+      </summary>
       <WordList/>
     </details>
   </Panel>
+}
+
+view Teaching() {
+  <ul class="teaching">
+    <li>
+      "In Own words, type any message. Robin shows the words that she doesn't know, and offers to learn them."
+    </li>
+    <li>
+      "Taught words, on the same card, lets you add and forget words. It holds {max_taught}, and the story uses none of them."
+    </li>
+    <li>
+      "A word has 2 to {max_letters} letters, A to Z. An apostrophe between letters needs no tile, so I L L can say I'LL."
+    </li>
+    <li>
+      "She won't learn a word that gives one of your sheets, or your open message, too many readings. Nor will she forget a word of that message."
+    </li>
+    <li>
+      "Forgetting a word keeps every sheet. Type the message and teach her again to get one back."
+    </li>
+    <li>
+      "A link from Share carries only the taught words that are in its readings. With no message typed, you can choose which reading is said first."
+    </li>
+    <li>
+      "She goes by phrases, and not grammar. For a yes, try MARRY ME, BE MINE or BE MY VALENTINE."
+    </li>
+  </ul>
 }
 
 // The captions come from the game's own reader, so they can't disagree with it.

@@ -29,3 +29,12 @@ test "the vocabulary can be searched" {
   tab.type("Words that contain", "zz")
   expect text_of(tab, ".words") == "Robin knows none."
 }
+
+test "the help explains teaching, with its limits" {
+  tab = open_tab("/")
+  tab.click("Help")
+  tab.click(css("details:first-of-type summary"))
+  for words in ["It holds 50", "2 to 20 letters", "which reading is said first"] {
+    expect tab.has_text(css(".teaching"), words)
+  }
+}
