@@ -5,7 +5,7 @@ import ./board { Allowance, Board, max_tiles, may_lay }
 import ./notation { line_text }
 import ./pieces { Piece, line_cost, tile_count }
 import ./puzzle { Puzzle, words_of }
-import ./reading { is_reading }
+import ./reading { fewer_readings, is_reading }
 import ./vocabulary { Vocabulary, built_in, sentences_differ }
 
 pub type Progress {
@@ -69,7 +69,7 @@ pub fn load_board(text: Str, allowance: Allowance, vocabulary: Vocabulary) -> Bo
   }
 
   claim every line: List<Piece> {
-    if text == line_text(line) and may_lay(line, allowance, built_in) { result?.line == line }
+    if text == line_text(line) and may_lay(line, allowance, vocabulary) { result?.line == line }
   }
 
   Board.of(try notation.parse(text), allowance, vocabulary) catch _ { return none }
@@ -186,7 +186,7 @@ spec fn is_as_cheap(kept: List<Piece>?, line: [Piece]) -> Bool {
 }
 
 pub fn Progress.keep_if_best(edit self, puzzle: Puzzle, board: Board) {
-  require board.vocabulary == puzzle.vocabulary
+  require board.vocabulary.taught == puzzle.vocabulary.taught
   claim if not solves(board.line, puzzle) { identical(self, old self) }
   claim identical(self, Progress { ..old self, best: @best })
 
@@ -194,7 +194,7 @@ pub fn Progress.keep_if_best(edit self, puzzle: Puzzle, board: Board) {
   claim every other: Puzzle {
     if other.message != puzzle.message { @best.get(other.text()) == (old @best).get(other.text()) }
   } by {
-    sentences_differ(other.message, puzzle.message)
+    sentences_differ(other.message, other.vocabulary, puzzle.message, puzzle.vocabulary)
   }
 
   // A solution is never passed over for a dearer one, and nor is the best so far.
@@ -212,5 +212,6 @@ pub fn Progress.keep_if_best(edit self, puzzle: Puzzle, board: Board) {
   if not puzzle.is_solved_by(board.line) { return }
   if @solution(puzzle) is some(earlier) and tile_count(earlier) < board.tiles_used() { return }
 
+  proof fewer_readings(board.line, puzzle.vocabulary, board.vocabulary)
   @best[puzzle.text()] = notation.write(board.line)
 }

@@ -1,4 +1,5 @@
 // A reading is one of an arrangement's spellings, split into words that Robin knows.
+import ./notation { replacing_joins }
 import ./pieces { Piece }
 import ./spelling { line_can_spell, spellings }
 import ./vocabulary { Vocabulary, bare, built_in, max_letters }
@@ -11,7 +12,14 @@ spec fn letters_of(words: [Text]) -> [u8] {
   bare(first) + letters_of(words[1..])
 }
 
-pub proof fn letters_are_joined(words: [Text]) { claim letters_of(words) == bare(words.join("")) }
+pub proof fn letters_are_joined(words: [Text]) {
+  claim letters_of(words) == bare(words.join(""))
+
+  if words.size > 0 {
+    letters_are_joined(words[1..])
+    replacing_joins(words[0], words[1..].join(""), '\'', "")
+  }
+}
 
 pub spec fn is_split(letters: [u8], words: [Text], vocabulary: Vocabulary) -> Bool {
   words.all(word => vocabulary.knows(word)) and letters_of(words) == letters
@@ -92,19 +100,36 @@ fn count_endings(letters: Str, vocabulary: Vocabulary) -> List<Size> {
   for at in reverse 0..letters.size {
     invariant are_counted(counts, at + 1, letters, vocabulary)
 
-    var count: Size = 0
-    for size in 1..min(letters.size - at, max_letters) + 1 {
-      invariant count == min(split_count(letters.bytes[at..], size - 1, vocabulary), countless)
-
-      endings = counts[at + size]
-      if endings == 0 { continue }
-      count = min(count + vocabulary.count_spelled(letters[at..at + size]) * endings, countless)
-    }
-
-    counts[at] = count
+    counts[at] = count_splits(letters[at..], counts[at..], vocabulary)
   }
 
   counts
+}
+
+// The ways to split all of `letters`, given those for each of its endings.
+fn count_splits(letters: Str, counts: [Size], vocabulary: Vocabulary) -> Size {
+  proved require letters.size > 0 and are_counted(counts, 1, letters, vocabulary)
+  claim result == min(split_count(letters, max_letters, vocabulary), countless)
+
+  var count: Size = 0
+  for size in 1..min(letters.size, max_letters) + 1 {
+    invariant count == min(split_count(letters, size - 1, vocabulary), countless)
+
+    proof count_grows(letters, size, count, counts[size], vocabulary)
+    if counts[size] == 0 { continue }
+    count = min(count + vocabulary.count_spelled(letters[..size]) * counts[size], countless)
+  }
+
+  count
+}
+
+// Counts that have stopped at `countless` still add up and multiply to the right count.
+proof fn count_grows(letters: [u8], size: Int, count: Int, endings: Int, vocabulary: Vocabulary) {
+  require 1 <= size <= letters.size
+  require count == min(split_count(letters, size - 1, vocabulary), countless)
+  require endings == min(split_count(letters[size..], max_letters, vocabulary), countless)
+  claim min(split_count(letters, size, vocabulary), countless)
+    == min(count + vocabulary.word_count(letters[..size]) * endings, countless)
 }
 
 fn splits_of_each(texts: [Text], vocabulary: Vocabulary) -> List<Words> {
@@ -181,5 +206,36 @@ proof fn has_a_split(letters: [u8], words: [Text], vocabulary: Vocabulary) {
     has_a_split(letters[size..], words[1..], vocabulary)
     prove vocabulary.word_count(letters[..size]) > 0
     prove split_count(letters, size, vocabulary) > 0
+  }
+}
+
+// Forgetting words never gives a line more readings.
+pub proof fn fewer_readings(line: [Piece], fewer: Vocabulary, more: Vocabulary) {
+  require fewer.is_within(more)
+  claim if count_readings(line, fewer) returns after {
+    if count_readings(line, more) returns before { min(after, countless) <= before }
+  }
+
+  if distinct_spellings(line) returns texts { fewer_in_total(texts, fewer, more) }
+}
+
+proof fn fewer_in_total(texts: [Text], fewer: Vocabulary, more: Vocabulary) {
+  require fewer.is_within(more)
+  claim total_splits(texts, fewer) <= total_splits(texts, more)
+
+  if texts.size > 0 {
+    fewer_in_total(texts[1..], fewer, more)
+    fewer_splits(texts[0], max_letters, fewer, more)
+  }
+}
+
+proof fn fewer_splits(letters: [u8], longest: Int, fewer: Vocabulary, more: Vocabulary) {
+  require fewer.is_within(more)
+  decreases (letters.size, max(longest, 0))
+  claim split_count(letters, longest, fewer) <= split_count(letters, longest, more)
+
+  if letters.size > 0 and longest > 0 {
+    fewer_splits(letters, longest - 1, fewer, more)
+    if longest <= letters.size { fewer_splits(letters[longest..], max_letters, fewer, more) }
   }
 }

@@ -66,5 +66,5 @@ pub fn decode(code: Str) -> Riddle? {
   if board.line.is_empty() { return none }
 
   riddle = Riddle(board.line, words_of(try message), vocabulary)
-  if riddle.vocabulary == vocabulary { riddle } else { none }
+  if riddle.vocabulary.taught == vocabulary.taught { Riddle { ..riddle, vocabulary } } else { none }
 }

@@ -49,7 +49,7 @@ pub fn speech(line: [Piece], message: [Text], vocabulary: Vocabulary = built_in)
   prove every a in found {
     every b in found { (a.join(" ") == b.join(" ")) == (a == b) }
   } by {
-    sentences_differ(a, b)
+    sentences_differ(a, vocabulary, b, vocabulary)
   }
 
   :reading(found.map(words => Remark { reading: words.join(" "), answer: answer(words) }))

@@ -61,6 +61,10 @@ spec fn is_teachable(word: Text) -> Bool {
     and not is_built_in(word)
 }
 
+spec fn may_teach(words: [Text]) -> Bool {
+  words.size <= 50 and words.all_distinct(word => word) and words.all(word => is_teachable(word))
+}
+
 fn flaw_in(word: Str) -> Flaw? {
   claim (result is none) == is_teachable(word)
 
@@ -78,8 +82,7 @@ pub type Vocabulary {
   // Reading looks up thousands of runs of letters, so it can't go through the list for each.
   by_letters: Map<Text, List<Text>> = Map(),
 }
-  claim @taught.size <= 50 and @taught.all_distinct(word => word)
-  claim every word in @taught { is_teachable(word) }
+  claim may_teach(@taught)
   claim every letters: Text {
     (@by_letters.get(letters) else []) == @taught.filter(word => bare(word) == letters)
   }
@@ -88,8 +91,12 @@ pub const built_in = Vocabulary {}
 
 // This passes over any word that can't be taught, so one bad word that's saved costs no others.
 pub fn Vocabulary.of(words: [Text]) -> Vocabulary {
+  claim if may_teach(words) { result.taught == words }
+
   var vocabulary = Vocabulary {}
-  for word in words {
+  for at, word in words {
+    invariant if may_teach(words) { vocabulary.taught == words[..at] }
+
     vocabulary.teach(word) catch _ { continue }
   }
 
@@ -138,25 +145,39 @@ pub spec fn Vocabulary.word_count(self, letters: [u8]) -> Int {
   if any word: Text { word == letters and is_built_in(word) } { taught + 1 } else { taught }
 }
 
-pub spec fn is_one_word(text: Text) -> Bool { not text.is_empty() and not text.has(' ') }
-
-// Different words make a different sentence, since no word has a space in it.
-pub proof fn sentences_differ(a: [Text], b: [Text]) {
-  require a.all(word => is_one_word(word)) and b.all(word => is_one_word(word))
-  claim (a.join(" ") == b.join(" ")) == (a == b)
-
-  sentence_has_words(a)
-  sentence_has_words(b)
+// No letters make more words here than they do in the other.
+pub spec fn Vocabulary.is_within(self, other: Vocabulary) -> Bool {
+  every letters: [u8] { @word_count(letters) <= other.word_count(letters) }
 }
 
-proof fn sentence_has_words(words: [Text]) {
-  require words.all(word => is_one_word(word))
+pub proof fn forgetting_is_within(fewer: Vocabulary, more: Vocabulary, word: Text) {
+  require fewer.taught == more.taught.filter(other => other != word)
+  claim fewer.is_within(more)
+}
+
+proof fn is_one_word(word: Text, vocabulary: Vocabulary) {
+  require vocabulary.knows(word)
+  claim not word.is_empty() and not word.has(' ')
+}
+
+// Different words make a different sentence, since no word has a space in it.
+pub proof fn sentences_differ(a: [Text], of_a: Vocabulary, b: [Text], of_b: Vocabulary) {
+  require a.all(word => of_a.knows(word)) and b.all(word => of_b.knows(word))
+  claim (a.join(" ") == b.join(" ")) == (a == b)
+
+  sentence_has_words(a, of_a)
+  sentence_has_words(b, of_b)
+}
+
+proof fn sentence_has_words(words: [Text], vocabulary: Vocabulary) {
+  require words.all(word => vocabulary.knows(word))
   claim words.join(" ").is_empty() == words.is_empty()
   claim if words.size > 0 { words.join(" ").parts(' ') == words }
 
   if words.size > 0 {
     earlier = words[..words.size - 1]
-    sentence_has_words(earlier)
+    sentence_has_words(earlier, vocabulary)
+    is_one_word(words[words.size - 1], vocabulary)
 
     // The last word stays in one part, since it has no space.
     parts_join(earlier.join(" "), ' ', words[words.size - 1])

@@ -137,7 +137,7 @@ proof fn spacing_joins(a: [u8], b: [u8]) {
   replacing_joins(a.replace("(", " ( "), b.replace("(", " ( "), ')', " ) ")
 }
 
-proof fn replacing_joins(a: [u8], b: [u8], byte: u8, by: [u8]) {
+pub proof fn replacing_joins(a: [u8], b: [u8], byte: u8, by: [u8]) {
   decreases a.size
   claim (a + b).replace([byte], by) == a.replace([byte], by) + b.replace([byte], by)
 
