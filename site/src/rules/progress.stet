@@ -5,8 +5,8 @@ import ./board { Allowance, Board, max_tiles, may_lay }
 import ./notation { line_text }
 import ./pieces { Piece, line_cost, tile_count }
 import ./puzzle { Puzzle, words_of }
-import ./reading { fewer_readings, is_reading }
-import ./vocabulary { Vocabulary, built_in, sentences_differ }
+import ./reading { count_readings, fewer_readings, is_reading }
+import ./vocabulary { Vocabulary, built_in, forgetting_is_within, sentences_differ }
 
 pub type Progress {
   // The scene that was open last, or none for the player's own words.
@@ -87,6 +87,8 @@ pub fn Progress.vocabulary_for(self, sheet: Str) -> Vocabulary {
 
 pub fn Progress.draft(self, sheet: Str, allowance: Allowance) -> Board {
   claim result.allowance == allowance
+  claim result.vocabulary.taught
+    == if sheet.starts_with("own:") { @vocabulary().taught } else { [] }
   claim every line: List<Piece> {
     if @drafts.get(sheet) is some(text)
         and text == line_text(line)
@@ -117,22 +119,54 @@ pub fn puzzle_for(typed: Str, vocabulary: Vocabulary) -> Puzzle? {
 // empty.
 pub type Obstacle = sheet(message: Text) | tangles_message(Text) | in_message(word: Text)
 
+// Whatever arrangement a sheet held before, it still opens with.
+spec fn keeps_sheets(before: Progress, after: Progress) -> Bool {
+  every sheet: Text, line: List<Piece>, allowance: Allowance {
+    if before.drafts.get(sheet) is some(text)
+        and text == line_text(line)
+        and before.vocabulary_for(sheet) returns vocabulary
+        and may_lay(line, allowance, vocabulary)
+        and after.draft(sheet, allowance) returns board {
+      board.line == line
+    }
+  }
+}
+
 // Teaches all of the words, or none.
 pub fn Progress.teach(edit self, words: [Text]) {
   claim if fails { identical(self, old self) }
   claim identical(self, Progress { ..old self, taught: @taught })
+  claim keeps_sheets(old self, self)
+  claim if succeeds {
+    @vocabulary().taught == (old self).vocabulary().taught + words
+  }
 
   if words.is_empty() { return }
 
   known = @vocabulary()
   var wider = copy known
-  for word in words { wider.teach(word) }
+  for at, word in words {
+    invariant wider.taught == known.taught + words[..at]
+
+    wider.teach(word)
+  }
 
   if puzzle_for(@own_message, known) is not none and puzzle_for(@own_message, wider) is none {
     fail Obstacle.tangles_message(@own_message)
   }
 
   for sheet, text in @drafts {
+    invariant every done, kept in @drafts {
+      every line: List<Piece> {
+        if not _rest.has(done)
+            and done.starts_with(own_prefix)
+            and kept == line_text(line)
+            and may_lay(line, 16, known) {
+          line.is_empty() or may_lay(line, 16, wider)
+        }
+      }
+    }
+
     message = sheet.strip_prefix(own_prefix) else continue
     if load_board(text, max_tiles, wider) is none
         and load_board(text, max_tiles, known) is not none {
@@ -140,12 +174,14 @@ pub fn Progress.teach(edit self, words: [Text]) {
     }
   }
 
+  proof still_fits(wider.taught, wider)
   @taught = wider.taught
 }
 
 // Teaches the message's unknown words and opens it as a puzzle, or else does neither.
 pub fn Progress.teach_message(edit self, message: [Text]) {
   claim if fails { identical(self, old self) }
+  claim keeps_sheets(old self, self)
 
   var next = self
   next.teach(@vocabulary().unknown_in(message))
@@ -156,6 +192,10 @@ pub fn Progress.teach_message(edit self, message: [Text]) {
 pub fn Progress.forget(edit self, word: Str) {
   claim if fails { identical(self, old self) }
   claim identical(self, Progress { ..old self, taught: @taught })
+  claim keeps_sheets(old self, self)
+  claim if succeeds {
+    @vocabulary().taught == (old self).vocabulary().taught.filter(other => other != word)
+  }
 
   known = @vocabulary()
   if puzzle_for(@own_message, known) is some(open) and open.message.has(word) {
@@ -163,6 +203,27 @@ pub fn Progress.forget(edit self, word: Str) {
   }
 
   @taught = known.taught.filter(other => other != word)
+  prove if @vocabulary() returns fewer { fewer.is_within(known) } by {
+    if @vocabulary() returns fewer { forgetting_is_within(fewer, known, word) }
+  }
+
+  proof still_fits(@taught, known)
+}
+
+// A line that's within the limits stays so with these words, if they add no way to read anything.
+proof fn still_fits(words: [Text], more: Vocabulary) {
+  claim every line: List<Piece>, allowance: Int {
+    if Vocabulary.of(words) returns fewer
+        and fewer.is_within(more)
+        and may_lay(line, allowance, more)
+        and count_readings(line, fewer) returns _ {
+      may_lay(line, allowance, fewer)
+    }
+  } by {
+    if Vocabulary.of(words) returns fewer and fewer.is_within(more) {
+      fewer_readings(line, fewer, more)
+    }
+  }
 }
 
 // The cheapest solution that the player has found.

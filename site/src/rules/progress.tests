@@ -108,7 +108,7 @@ test "a message that would still be refused teaches nothing" {
   expect progress.own_message == "JO JO" and progress.taught.size == 50
 }
 
-test "a sheet that waits for a forgotten word is kept from later words too" {
+test "a sheet that waits for a forgotten word isn't lost to one that's taught meanwhile" {
   var progress = Progress { taught: ["JO"] }
   waiting = line("J O {fourteen}")
   progress.keep_draft("own:JO {fourteen}", waiting)
