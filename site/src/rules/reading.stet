@@ -98,6 +98,7 @@ fn count_endings(letters: Str, vocabulary: Vocabulary) -> List<Size> {
 
   var counts: List<Size> = List.filled(letters.size + 1, 1)
   for at in reverse 0..letters.size {
+    // Each count is made from the later ones, which are right by now.
     invariant are_counted(counts, at + 1, letters, vocabulary)
 
     counts[at] = count_splits(letters[at..], counts[at..], vocabulary)

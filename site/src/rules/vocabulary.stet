@@ -94,9 +94,7 @@ pub fn Vocabulary.of(words: [Text]) -> Vocabulary {
   claim if may_teach(words) { result.taught == words }
 
   var vocabulary = Vocabulary {}
-  for at, word in words {
-    invariant if may_teach(words) { vocabulary.taught == words[..at] }
-
+  for word in words {
     vocabulary.teach(word) catch _ { continue }
   }
 

@@ -141,7 +141,6 @@ pub proof fn replacing_joins(a: [u8], b: [u8], byte: u8, by: [u8]) {
   decreases a.size
   claim (a + b).replace([byte], by) == a.replace([byte], by) + b.replace([byte], by)
 
-  finds_byte(a, byte)
   finds_byte(a + b, byte)
   if a.find_bytes([byte]) is some(at) { replacing_joins(a[at + 1..], b, byte, by) }
 }
