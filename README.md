@@ -3,10 +3,10 @@
 A picture-puzzle game. A shy hedgehog wants to propose to Robin, and can afford only a few letter tiles. Positions are free, and each says its own name, so a W in a G reads as WING.
 
 - **Play the story,** which has twelve messages. Click, type or drag tiles onto the sheet. Group them by dropping one on another, or with the buttons for in, on, over, under and beside. Robin reads whatever is there, and answers it. Matching the thriftiest known arrangement wins a golden heart.
-- **Own words** lets you lay out anything, or type a message to turn it into a puzzle.
+- **Own words** lets you lay out anything, or type a message to turn it into a puzzle. Robin offers to learn the words that she doesn't know, such as a name, and **Taught words** lets you add and forget them.
 - **Look closer** enlarges the arrangement, in a picture that you can move and zoom.
 - **Share** makes a link that shows your arrangement to a friend as a riddle.
-- **Help** has the rules, the keys and Robin's vocabulary of about 1,200 words.
+- **Help** has the rules, the keys, how to teach Robin, and her built-in vocabulary of about 1,200 words.
 
 Progress is saved in the browser. Tabs can be on different messages, but two that are on the same one share its sheet, and a move in one clears the other's Undo. The page is written in Stet, whose pages are experimental, and it has been tried only in Chromium.
 
@@ -49,9 +49,9 @@ The brief left these open, and this is how they were decided:
 
 ## What's proved
 
-The claims are in site/src/rules. They're about calls that return, so they don't rule out a panic. They take the vocabulary and the drawings' names as given.
+The claims are in site/src/rules. They're about calls that return, so they don't rule out a panic. They take the built-in words and the drawings' names as given, and hold for any taught words.
 
-- **The bubble is given every reading, once each, and nothing else** (spelling.stet, reading.stet, hearing.stet, speech.stet). A reading is a sequence of known words that the arrangement spells. If the message is one of them, it comes first, and each comes with the answer to its own words. The proof stops at what the bubble is given, and drawing that is only tested.
+- **The bubble is given every reading, once each, and nothing else** (spelling.stet, reading.stet, hearing.stet, speech.stet). A reading is a sequence of known words that the arrangement spells, apart from their apostrophes. If the message is one of them, it comes first, and each comes with the answer to its own words. The proof stops at what the bubble is given, and drawing that is only tested.
 - **A over B reads just as B under A does,** which is the same picture.
 - **A message counts as said exactly when** it's one of the readings and the tiles are within the allowance (puzzle.stet).
 - **No board breaks a limit,** even one from a link or from saved data (board.stet). The limits are its allowance, 16 tiles, 256 spellings, 500 readings and three levels of "in". An arrangement that's within them all is never refused, and the counts that they go by are exact.
@@ -60,16 +60,21 @@ The claims are in site/src/rules. They're about calls that return, so they don't
 - **No arrangement says a puzzle's message with fewer tiles than the known one, unless it has a tile inside more than three others** (untangling.stet, runs.stet). A message is called too long only if every arrangement within that depth takes over 16 tiles.
 - **A heart is won exactly by a solution, and a golden heart exactly by one that nothing the sheet can hold beats** (progress.stet). A saved heart has to be a solution too, whatever text was saved.
 - **Keeping a try never makes a saved best worse.** After a solution, the best is at least as cheap as that one. The other messages' bests are left alone, and none of the other methods of Progress changes any. The proof stops at the Progress value, so the page's passing each move to it, and the browser's keeping it, are only tested.
-- **A riddle holds no words that its tiles don't say** (riddle.stet), and keeps the sender's message if they do say it. Turning that into a link is only tested.
+- **There are never more than 50 taught words, and each keeps to rule 10,** even those from a link or from saved data (vocabulary.stet).
+- **After teaching or forgetting, every sheet opens with the arrangement that it had** (progress.stet). A change that's accepted adds or removes just the words that it was asked to, and one that's refused changes nothing. Neither touches a saved best, and a story's sheet has no taught words. That a change is refused only for the reasons in rules 10, 11 and 13, and that the open message stays a puzzle, are only tested.
+- **A riddle has just the readings that its sender had, and holds no words that its tiles don't say** (riddle.stet). It keeps the sender's message if they do say it. The order of the readings, and turning a riddle into a link and back, are only tested.
 - **A board's text reads back as the same arrangement** (notation.stet), which is how drafts and bests are kept.
 
 ## What's only tested
 
-- That the known words are those in words.txt, and that each drawing is read by the names that the tray lists under it.
+- That the built-in words are those in words.txt, and that each drawing is read by the names that the tray lists under it.
 - That a puzzle can be made, and its known arrangement laid out move by move, for the story's twelve messages, every single word and random phrases.
 - That whatever a sheet can say is offered as a message, but for the limit on spellings and readings in rule 6.
 - That a move puts the right piece in the right place. Every way to place a piece in a line of up to six is compared with a plain model.
 - That the sheet on show is the one that's saved, and its allowance is the open message's. Both are checked after every event in the page tests (bench.stet).
+- That Undo and Redo go by the words that Robin knows now, and that a tab which has missed another's lesson can't spoil a sheet.
+- How typed text is made into words, and which reason a notice gives.
+- That the message stays in sight at 390 by 800, and the form and the offer stay on their card at 320. A sheet that's too tall to share the window with the tray still has to be scrolled.
 - Robin's answers, the hints, the keepsake's totals, links, and saving in the browser, including from two tabs.
 - That looking closer shows each tile at least 24 pixels wide, in windows of 1280 by 800 and 390 by 800, and that no key or button changes anything meanwhile.
 - Everything else on the screen: that the picture matches the arrangement and wraps as one line, that the bubble lists the readings and says when some are out of sight, and the buttons, keys and dragging. One test scrolls through 500 readings, and one plays the whole story.
@@ -83,4 +88,5 @@ It uses Stet's look, icons, dialog, shortcuts, undo, zoomable and the drag helpe
 - Sortable's own list, because a drop here can group two pieces, and isn't only a change of order.
 - The icons, for the tiles' drawings, which are drawn by hand so that the bee, the ewe and the rest make one set.
 - Tabs, because they open a scene on every arrow key, and those keys select pieces here.
+- The combobox's MultiSelect, for the taught words, because leaving its field would teach a half-typed word, and Backspace would change the last one. The first reading in Share is a plain select, since it's only text.
 - Toasts and tooltips, because each notice is shown beside what it's about, and every tool has a visible label.
