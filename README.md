@@ -33,6 +33,9 @@ Progress is saved in the browser. Tabs can be on different messages, but two tha
 14. A riddle has the same readings and answers, in the same order, for whoever opens it as for its sender. Its link carries the taught words that are in at least one reading, and no others. None is shown until the friend asks Robin, and opening a link teaches nothing. A link whose words break the rules or limits is treated as damaged. With no message typed, the sender chooses which reading is said first.
 15. Robin goes by phrases, and not grammar. She says a happy yes to any reading that contains MARRY ME, BE MINE, or BE MY followed by WIFE, HUSBAND, GIRLFRIEND, BOYFRIEND or VALENTINE, unless it has a no, an insult, a hunter or an answer of its own. A taught word ending in N'T is a no, except in WON'T YOU, and other taught words are plain to her. I CAN'T LIVE WITHOUT YOU and I LOVE NOBODY BUT YOU delight her.
 16. At 390 by 800, the message stays in sight with the sheet and the tray. At 320 wide, the Own words form stays on its card.
+17. In Own words, Change message shows the form, filled in with the open message. What's typed is treated as a new message is. The puzzle opens with the tiles that were on the sheet, in the same order and groups, and Undo starts afresh. If the new message already has tiles on a sheet of its own, that sheet opens instead, and a notice says so.
+18. Changing a message never loses an arrangement, the old message's or the new one's. The old message keeps its sheet, for when it's typed again.
+19. A change that's refused or cancelled changes nothing, and teaches nothing. When it's refused, a notice says why, and the form stays open. Cancel, Escape or making the same message again goes back to the old message, with its sheet and its Undo.
 
 The brief left these open, and this is how they were decided:
 
@@ -46,6 +49,8 @@ The brief left these open, and this is how they were decided:
 - A sheet whose message has a forgotten word is judged by the words that Robin knows now. So teaching that word again can be refused, until a word that was taught meanwhile is forgotten.
 - A link that carries a word which is in none of its readings is damaged, since Share never makes one.
 - The two phrases that delight Robin do so only as a whole reading. With a name added, she hears the no in them.
+- A change of message is refused if it would bring more tiles than the new message allows, since rule 4 comes first. The notice gives both numbers, and points to New message.
+- The old message is the open one until the change is made. So it stays on the card, a move made meanwhile is a move on its sheet, and a word that would get it refused isn't taught.
 
 ## What's proved
 
