@@ -31,7 +31,7 @@ pub live sheet_name = "{if @scene is none { own_prefix } else { "story:" }}{@mes
 
 // Opens a message of the player's own, and teaches Robin any of its words that she doesn't know.
 pub fn choose_own(words: [Text]) {
-  @saved.change(it => it.teach_message(words))
+  _ = @saved.change(it => it.teach_message(words))
   bench.catch_up()
 }
 

@@ -23,7 +23,7 @@ pub type Progress {
   // No other module can write `best`, and only one method here does.
   claim every method except [keep_if_best] { identical(@best, old @best) }
   // Teaching and forgetting leave the text of every sheet alone.
-  claim every method except [keep_draft] { identical(@drafts, old @drafts) }
+  claim every method except [keep_draft, change_message] { identical(@drafts, old @drafts) }
 
 pub Progress is Json
 
@@ -179,14 +179,44 @@ pub fn Progress.teach(edit self, words: [Text]) {
 }
 
 // Teaches the message's unknown words and opens it as a puzzle, or else does neither.
-pub fn Progress.teach_message(edit self, message: [Text]) {
+pub fn Progress.teach_message(edit self, message: [Text]) -> ignorable Puzzle {
   claim if fails { identical(self, old self) }
   claim keeps_sheets(old self, self)
 
   var next = self
   next.teach(@vocabulary().unknown_in(message))
-  next.own_message = Puzzle(message, vocabulary: next.vocabulary()).text()
+  puzzle = Puzzle(message, vocabulary: next.vocabulary())
+  next.own_message = puzzle.text()
   self = next
+  puzzle
+}
+
+// Which sheet a changed message opens with.
+pub type Opening = same_sheet | carried_tiles | saved_sheet
+
+// The sheet has more tiles than the changed message allows.
+pub data Overfull { tiles: Int, allowance: Int }
+
+// Opens a message as `teach_message` does. If its sheet is empty, it gets the tiles of `from`.
+pub fn Progress.change_message(edit self, from: Puzzle, message: [Text]) -> Opening {
+  var next = self
+  allowance = next.teach_message(message).allowance
+  (old_sheet, new_sheet) = (own_prefix + from.text(), own_prefix + next.own_message)
+
+  opening = if new_sheet == old_sheet {
+    Opening.same_sheet
+  } else if next.draft(new_sheet, allowance).line.is_empty() {
+    carried = next.draft(old_sheet, from.allowance)
+    if carried.tiles_used() > allowance { fail Overfull { tiles: carried.tiles_used(), allowance } }
+
+    next.keep_draft(new_sheet, carried.line)
+    Opening.carried_tiles
+  } else {
+    Opening.saved_sheet
+  }
+
+  self = next
+  opening
 }
 
 pub fn Progress.forget(edit self, word: Str) {

@@ -147,3 +147,108 @@ test "no run of lessons loses a sheet or the open message" (steps: [(Lesson, u8)
       == progress.own_message
   }
 }
+
+// Opens a message, and lays this arrangement on its sheet.
+fn lay(edit progress: Progress, typed: Str, arrangement: Str) {
+  progress.teach_message(words_of(typed))
+  progress.keep_draft("own:{progress.own_message}", line(arrangement))
+}
+
+fn open_puzzle(progress: Progress) -> Puzzle {
+  puzzle_for(progress.own_message, progress.vocabulary()) else panic("no message is open")
+}
+
+fn change(edit progress: Progress, typed: Str) -> Opening {
+  from = open_puzzle(progress)
+  progress.change_message(from, words_of(typed))
+}
+
+test "a changed message gets the tiles, even on a sheet that was cleared" {
+  var progress = Progress()
+  lay(edit progress, "be mine forever", "")
+  lay(edit progress, "be mine", "bee (M in E)")
+  expect change(edit progress, "be mine forever") == :carried_tiles
+  expect progress.own_message == "BE MINE FOREVER"
+  for sheet in ["own:BE MINE", "own:BE MINE FOREVER"] {
+    expect progress.draft(sheet, 16).line == line("bee (M in E)")
+  }
+}
+
+test "a change to the same message changes nothing" {
+  var progress = Progress()
+  progress.teach_message(["BE", "MINE"])
+  before = copy progress
+  expect change(edit progress, "be mine!") == :same_sheet and progress == before
+}
+
+test "tiles are carried up to the new allowance, and one more teaches nothing" {
+  var progress = Progress()
+  lay(edit progress, "be mine forever", "bee (M in E)")
+  before = copy progress
+  expect change(edit progress, "Jo") fails Overfull { tiles: 3, allowance: 2 }
+  expect progress == before
+  expect change(edit progress, "be mine") == :carried_tiles
+}
+
+test "a sheet that waits for a forgotten word opens, however many tiles the old one has" {
+  var progress = Progress()
+  lay(edit progress, "Jo", "J")
+  lay(edit progress, "be mine", "bee (M in E)")
+  progress.forget("JO")
+  expect change(edit progress, "Jo") == :saved_sheet
+  expect progress.draft("own:JO", 2).line == line("J")
+  expect progress.draft("own:BE MINE", 3).line == line("bee (M in E)")
+}
+
+test "a change teaches no word that would spoil the old sheet or the old message" {
+  var progress = Progress()
+  lay(edit progress, "happy anniversary", fourteen)
+  expect change(edit progress, "happy birthday aa") fails Obstacle.sheet("HAPPY ANNIVERSARY")
+
+  lay(edit progress, fourteen, "A")
+  expect change(edit progress, "be mine aa") fails Obstacle.tangles_message(fourteen)
+  expect progress.taught == ["ANNIVERSARY"]
+}
+
+// The allowances were worked out by hand. The last two differ only in a word that's taught.
+const allowances: List<(Text, Int)> = [
+  ("WING", 2),
+  ("BE MINE", 3),
+  ("BE MINE JO", 5),
+  ("ILL", 3),
+  ("I'LL", 3),
+]
+
+test "any run of changes does as a plain model does" (steps: [(Bool, u8); 10]) {
+  pieces = line("bee (M in E) J O")
+  var progress = Progress(), sheets = Map<Text, List<Piece>>(), open = allowances[2]
+  progress.teach_message(words_of(open.0))
+  for (is_change, pick) in steps {
+    on_show = copy sheets.get(open.0) else []
+    if is_change {
+      (message, allowance) = allowances[Int(pick) % allowances.size]
+      has_tiles = sheets.get(message)?.is_empty() == false
+      if not has_tiles and tile_count(on_show) > allowance {
+        before = copy progress
+        expect change(edit progress, message) fails Overfull { .. }
+        expect progress == before
+        continue
+      }
+
+      expect (change(edit progress, message) is :saved_sheet) == (has_tiles and message != open.0)
+      if not has_tiles { sheets[message] = on_show }
+      open = (message, allowance)
+    } else {
+      laid = pieces[..Int(pick) % 5]
+      if tile_count(laid) > open.1 { continue }
+
+      progress.keep_draft("own:{open.0}", laid)
+      sheets[open.0] = laid
+    }
+
+    expect progress.own_message == open.0
+    for (message, allowance) in allowances {
+      expect progress.draft("own:{message}", allowance).line == (sheets.get(message) else [])
+    }
+  }
+}
