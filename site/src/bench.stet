@@ -11,8 +11,10 @@ data Work { sheet_name: Text, board: Board, focus: Int }
 var work = resumed()
 var history = undo.History<Work>.new()
 
-// Why the latest move wasn't made.
-pub var refusal: Refusal? = none
+// Why the latest move wasn't made, or why a changed message didn't bring its tiles.
+pub type Notice = refused(Refusal) | saved_sheet
+
+pub var notice: Notice? = none
 
 pub live line = @work.board.line
 pub live allowance = @work.board.allowance
@@ -53,20 +55,22 @@ pub fn catch_up() {
     change_sheet()
   } else if board != @work.board {
     @work.board = board
-    @refusal = none
+    @notice = none
   }
 }
 
 fn change_sheet() {
   @work = resumed()
   @history.clear()
-  @refusal = none
+  @notice = none
 }
+
+pub fn announce_saved_sheet() { @notice = :saved_sheet }
 
 pub fn make(move: Move) {
   var board = @work.board
   focus = board.apply(move) catch reason {
-    @refusal = reason
+    @notice = :refused(reason)
     return
   }
 
@@ -107,7 +111,7 @@ pub fn step_forward() {
 // A step was checked against the words that Robin knew then. Returns false if it no longer fits.
 fn restore(step: Work) -> Bool {
   board = Board.of(step.board.line, @allowance, @vocabulary) catch _ {
-    @refusal = :outgrown
+    @notice = :refused(:outgrown)
     return false
   }
 
@@ -117,6 +121,6 @@ fn restore(step: Work) -> Bool {
 }
 
 fn finish_change() {
-  @refusal = none
+  @notice = none
   game.keep(@work.board)
 }

@@ -3,7 +3,7 @@ import storage
 import ./bench
 import ./rules/album { Album }
 import ./rules/board { Board, max_tiles }
-import ./rules/progress { Progress, own_prefix, puzzle_for }
+import ./rules/progress { Opening, Progress, own_prefix, puzzle_for }
 import ./rules/puzzle { Puzzle }
 import ./rules/story { scenes }
 import ./rules/vocabulary { built_in }
@@ -29,16 +29,40 @@ pub live prizes = @story_puzzles.map(each => @saved.value.prize(each))
 // A player's message may be one of the story's too, and it has a sheet of its own even then.
 pub live sheet_name = "{if @scene is none { own_prefix } else { "story:" }}{@message.join(" ")}"
 
+// Whether the form for changing the open message is on show.
+pub var is_changing = false
+
+pub fn start_changing() { @is_changing = true }
+pub fn stop_changing() { @is_changing = false }
+
+// The form is for one message, and a scene or another tab can put that away.
+task stop_changing_on_leaving {
+  restart on @sheet_name
+
+  stop_changing()
+}
+
 // Opens a message of the player's own, and teaches Robin any of its words that she doesn't know.
+// If one is open already, this is a change to it.
 pub fn choose_own(words: [Text]) {
-  _ = @saved.change(it => it.teach_message(words))
+  from = @own_puzzle
+  opening = @saved.change(it => open_own(edit it, from, words))
+  stop_changing()
   bench.catch_up()
+  if opening is some(:saved_sheet) { bench.announce_saved_sheet() }
 }
 
 // This fails as `choose_own` would, but changes nothing.
 pub fn rehearse_own(words: [Text]) {
   var trial = copy @saved.value
-  trial.teach_message(words)
+  _ = open_own(edit trial, @own_puzzle, words)
+}
+
+fn open_own(edit progress: Progress, from: Puzzle?, words: [Text]) -> Opening? {
+  if from is some(puzzle) { return progress.change_message(puzzle, words) }
+
+  progress.teach_message(words)
+  none
 }
 
 // Lets the player say anything.

@@ -13,6 +13,11 @@ pub fn ask_for(tab: BrowserTab, message: Str) {
   tab.click("Make a puzzle")
 }
 
+pub fn change_to(tab: BrowserTab, message: Str) {
+  tab.click("Change message")
+  ask_for(tab, message)
+}
+
 pub const accept_offer = "Teach her and make the puzzle"
 
 // Presses a button for each word: a position's, or else a tile's, as in "W G in".

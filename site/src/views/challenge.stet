@@ -8,15 +8,15 @@ import ../rules/puzzle { Puzzle }
 import ../rules/vocabulary { letters_in }
 import ./panel { Panel }
 
-// The children are more buttons for the footer.
-pub view Challenge(puzzle: Puzzle, prize: Prize, children: view()) {
+// The children are more buttons for the footer, or a form that takes all of it.
+pub view Challenge(puzzle: Puzzle, prize: Prize, has_form: Bool = false, children: view()) {
   var is_hinted = false
   var is_peeking = false
 
   <Message puzzle={puzzle} is_hinted={@is_hinted}/>
   <footer>
-    <Verdict puzzle={puzzle} prize={prize} is_hinted={@is_hinted}/>
-    if prize is not :golden {
+    if not has_form { <Verdict puzzle={puzzle} prize={prize} is_hinted={@is_hinted}/> }
+    if not has_form and prize is not :golden {
       <button
         class="small"
         on.click={if @is_hinted { @is_peeking = true } else { @is_hinted = true }}

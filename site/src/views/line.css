@@ -48,6 +48,7 @@ header { display: flex; align-items: center; justify-content: space-between; gap
 
 .invitation { margin: 0; color: var(--soft-ink); font: italic 1.1rem var(--font-heading); text-align: center }
 .refusal { min-height: 1.4em; margin: 0; color: #b3261e; font-size: 0.9rem; font-weight: 600; text-align: center }
+.refusal span { color: var(--ink) }
 
 .purse { display: flex; align-items: center; justify-content: end; gap: 0.6rem; font-size: 0.9rem; font-weight: 600 }
 .coins { display: flex; gap: 3px }

@@ -41,7 +41,11 @@ pub view Sheet() {
       }
     </div>
     <p class="refusal" role="alert">
-      if bench.refusal is some(refusal) { {explain(refusal)} }
+      match bench.notice {
+        some(:refused(refusal)) => { {explain(refusal)} }
+        some(:saved_sheet) => <span>"This message already had tiles, so here is its saved sheet."</span>
+        none => {}
+      }
     </p>
   </section>
 }

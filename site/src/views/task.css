@@ -16,6 +16,9 @@ p { margin: 0 }
 .eyebrow { color: var(--soft-ink); font-size: 0.72rem; font-weight: 700; letter-spacing: 0.08em; text-transform: uppercase }
 .setting { font: 1rem / 1.3 var(--font-heading) }
 
+.choices { display: flex; gap: 0.4rem }
+.change { display: flex; flex: 1; flex-direction: column; gap: inherit; min-width: 0 }
+
 form { display: flex; flex-direction: row; gap: 0.5rem; margin-top: 0.3rem }
 form input { flex: 1; min-width: 0 }
 .problem { min-height: 1.3em; color: #b3261e; font-size: 0.85rem; font-weight: 600; overflow-wrap: anywhere }

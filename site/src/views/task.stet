@@ -3,7 +3,7 @@ import icons { Icon }
 import ../bench
 import ../game
 import ../rules/board { max_tiles }
-import ../rules/progress { Obstacle, prize_for }
+import ../rules/progress { Obstacle, Overfull, prize_for }
 import ../rules/puzzle { Unspellable, words_of }
 import ../rules/reading { Words }
 import ../rules/story { Scene, scenes }
@@ -42,9 +42,16 @@ pub view OwnWordsCard() {
       <TaughtWords/>
     </header>
     if game.own_puzzle is some(puzzle) {
-      <p class="setting">"It can be done, with not a tile to spare."</p>
-      <Challenge key={puzzle.text()} puzzle={puzzle} prize={prize_for(puzzle, bench.line)}>
-        <button class="small" on.click={game.close_own()}>"New message"</button>
+      if not game.is_changing { <p class="setting">"It can be done, with not a tile to spare."</p> }
+      <Challenge key={puzzle.text()} puzzle={puzzle} prize={prize_for(puzzle, bench.line)} has_form={game.is_changing}>
+        if game.is_changing {
+          <div class="change"><MessageForm start={puzzle.text()}/></div>
+        } else {
+          <div class="choices">
+            <button class="small" on.click={game.start_changing()}>"Change message"</button>
+            <button class="small" on.click={game.close_own()}>"New message"</button>
+          </div>
+        }
       </Challenge>
     } else {
       <p class="setting">
@@ -55,8 +62,8 @@ pub view OwnWordsCard() {
   </section>
 }
 
-view MessageForm() {
-  var typed = ""
+view MessageForm(start: Str = "") {
+  var typed: Text = start
   var asked: Words? = none
   live unknown = game.own_vocabulary.unknown_in(@asked else [])
   live problem = if @asked is some(message) { problem_with(message) } else { none }
@@ -77,10 +84,12 @@ view MessageForm() {
       placeholder="be my one and only"
       maxlength="120"
       autocomplete="off"
+      autofocus={game.is_changing}
       value={edit @typed}
       on.input={@asked = none}
     />
     <button class="primary">"Make a puzzle"</button>
+    if game.is_changing { <button type="button" on.click={game.stop_changing()}>"Cancel"</button> }
   </form>
   <p class="problem" role="alert">
     if not @unknown.is_empty() { <span>"Robin doesn't know {listed(@unknown)}. "</span> }
@@ -103,10 +112,16 @@ fn problem_with(message: [Text]) -> Text? {
       Unspellable(it) => explain(it)
       Unteachable(it) => explain_word(it)
       Obstacle(it) => explain_obstacle(it)
+      Overfull(it) => explain_overfull(it)
     }
   }
 
   none
+}
+
+fn explain_overfull(problem: Overfull) -> Text {
+  "Your sheet has {problem.tiles} tiles, and that message allows only {problem.allowance}. "
+    + "Remove some, or cancel and choose New message."
 }
 
 fn explain(problem: Unspellable) -> Text {

@@ -1,0 +1,135 @@
+// Changing the open message, on the Own words card.
+import test_tabs { BrowserTab, css, open_tab }
+import ../playing { accept_offer, ask_for, change_to, laid, open_own_words, play, taught, text_of }
+
+with test_tabs
+
+const field = "A message of your own"
+const saved_notice = "This message already had tiles, so here is its saved sheet."
+
+fn open_with(message: Str, steps: Str) -> BrowserTab {
+  tab = open_own_words()
+  ask_for(tab, message)
+  play(tab, steps)
+  tab
+}
+
+fn start_anew(tab: BrowserTab, message: Str) {
+  tab.click("New message")
+  ask_for(tab, message)
+}
+
+fn saved_text(tab: BrowserTab) -> Text {
+  tab.stored(:local, "proposal-in-pieces") else panic("nothing is saved")
+}
+
+test "a name is added to a proposal that's laid, and the old message keeps its sheet" {
+  set_time_limit(120s)
+  twelve = "W I L L ewe M A R R Y M E"
+  tab = open_with("Will you marry me", twelve)
+  tab.click("Change message")
+  expect tab.value(field) == "WILL YOU MARRY ME" and tab.is_focused(field)
+  ask_for(tab, "WILL YOU MARRY ME, Tina?")
+  tab.click(accept_offer)
+  for _ in 0..2 {
+    expect text_of(tab, ".verdict") == "Spell 18 letters with 14 tiles."
+    expect laid(tab).join(" ") == twelve and text_of(tab, "#tiles-left") == "2 of 14 tiles left"
+    expect text_of(tab, ".refusal") == "" and taught(tab) == "TINA"
+    tab.reload()
+  }
+
+  play(tab, "T A in")
+  expect text_of(tab, ".verdict") == "Said with 14 tiles. That's a golden heart!"
+
+  start_anew(tab, "Will you marry me")
+  expect laid(tab).join(" ") == twelve and text_of(tab, ".refusal") == ""
+  expect text_of(tab, ".verdict") == "Said with 12 tiles. That's a golden heart!"
+  start_anew(tab, "I love you")
+  expect laid(tab).is_empty()
+}
+
+test "groups are carried, and Undo starts afresh" {
+  tab = open_with("Be mine", "bee M E in")
+  change_to(tab, "Be mine forever")
+  expect laid(tab) == ["bee", "M in E"] and text_of(tab, "#tiles-left") == "5 of 8 tiles left"
+  expect tab.is_disabled("Undo") and tab.is_disabled("Redo")
+  tab.click("Hint")
+  expect tab.texts(css(".message [data-hint=drawing]")).join("") == "BEFOR"
+
+  play(tab, "four E V E R")
+  expect text_of(tab, ".verdict") == "Said with 8 tiles. That's a golden heart!"
+  expect text_of(tab, ".reading") == "“BE MINE FOREVER”"
+  expect text_of(tab, ".bubble h2") == "I can read it 5 other ways:"
+}
+
+test "the heart and the bubble go by the new message at once" {
+  tab = open_with("I love you", "I heart ewe")
+  change_to(tab, "I love ewe")
+  expect text_of(tab, ".verdict") == "Said with 3 tiles. That's a golden heart!"
+  expect text_of(tab, ".reading") == "“I LOVE EWE”"
+  expect tab.attribute(css(".robin"), "aria-label") == "Robin, looking hurt"
+}
+
+test "a change that's refused, cancelled or the same leaves everything as it was" {
+  tab = open_with("Be mine", "bee M")
+  tab.click("Hint")
+  before = (saved_text(tab), tab.screen())
+  change_to(tab, "Make me the happiest man alive")
+  expect tab.has_text(css(".problem"), "That would take more than 16 tiles.")
+  expect not tab.is_visible(accept_offer)
+  ask_for(tab, "")
+  expect text_of(tab, ".problem") == "Type a few words first."
+  ask_for(tab, "Be mine, Tina")
+  expect tab.is_visible(accept_offer)
+  tab.click("Cancel")
+  expect (saved_text(tab), tab.screen()) == before and taught(tab) == ""
+
+  tab.click("Change message")
+  expect tab.value(field) == "BE MINE" and text_of(tab, ".problem") == ""
+  ask_for(tab, "be mine!")
+  expect (saved_text(tab), tab.screen()) == before
+  tab.click("Undo")
+  expect laid(tab) == ["bee"]
+}
+
+test "a message that has tiles of its own opens with them, and says so until the next move" {
+  tab = open_with("Be my wife", "bee M Y")
+  start_anew(tab, "Be mine")
+  play(tab, "bee M E in")
+  change_to(tab, "Be my wife")
+  expect laid(tab) == ["bee", "M", "Y"] and text_of(tab, ".refusal") == saved_notice
+  expect tab.is_disabled("Undo")
+  play(tab, "W")
+  expect text_of(tab, ".refusal") == ""
+  start_anew(tab, "Be mine")
+  expect laid(tab) == ["bee", "M in E"]
+}
+
+test "a change to a message that allows fewer tiles is refused until they fit" {
+  tab = open_with("Be mine forever", "bee M E in")
+  before = saved_text(tab)
+  change_to(tab, "Jo")
+  expect text_of(tab, ".problem")
+    == "Robin doesn't know “JO”. Your sheet has 3 tiles, and that message allows only 2. "
+      + "Remove some, or cancel and choose New message."
+  expect not tab.is_visible(accept_offer)
+  ask_for(tab, "Wing")
+  expect tab.has_text(css(".problem"), "allows only 2.") and saved_text(tab) == before
+
+  for button in ["Remove", "Make a puzzle"] { tab.click(button) }
+  expect text_of(tab, ".message") == "WING" and laid(tab) == ["bee"]
+}
+
+test "only an open message of one's own can be changed, and a scene puts the form away" {
+  tab = open_own_words()
+  expect not tab.is_visible("Change message") and not tab.is_visible("Cancel")
+  ask_for(tab, "wing")
+  tab.click("Change message")
+  for number in 1..=12 {
+    tab.click("Message {number}")
+    expect not tab.is_visible("Change message") and not tab.is_visible(field)
+  }
+
+  tab.click("Own words")
+  expect tab.is_visible("Change message") and not tab.is_visible(field)
+}
