@@ -33,13 +33,17 @@ pub live sheet_name = "{if @scene is none { own_prefix } else { "story:" }}{@mes
 pub var is_changing = false
 
 pub fn start_changing() { @is_changing = true }
-pub fn stop_changing() { @is_changing = false }
+
+pub fn cancel_change() {
+  @is_changing = false
+  Window.focus("change-message")
+}
 
 // The form is for one message, and a scene or another tab can put that away.
 task stop_changing_on_leaving {
   restart on @sheet_name
 
-  stop_changing()
+  @is_changing = false
 }
 
 // Opens a message of the player's own, and teaches Robin any of its words that she doesn't know.
@@ -47,7 +51,7 @@ task stop_changing_on_leaving {
 pub fn choose_own(words: [Text]) {
   from = @own_puzzle
   opening = @saved.change(it => open_own(edit it, from, words))
-  stop_changing()
+  @is_changing = false
   bench.catch_up()
   if opening is some(:saved_sheet) { bench.announce_saved_sheet() }
 }

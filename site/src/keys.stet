@@ -1,6 +1,7 @@
 // Playing by the keyboard. A letter lays its tile, and the other keys are listed here.
 import widgets/shortcuts { Command }
 import ./bench
+import ./game
 import ./hand
 import ./rules/pieces { Position }
 import ./rules/tiles
@@ -35,6 +36,8 @@ pub const commands: List<Command<Action>> = [
 var listener = shortcuts.Listener()
 
 pub fn press(event: KeyEvent) {
+  // During a drag, Escape only gives that up.
+  if event.key == "Escape" and game.is_changing and hand.held is none { game.cancel_change() }
   if event.in_text_field { return }
 
   if event.key == "Escape" {

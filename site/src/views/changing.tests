@@ -1,5 +1,5 @@
 // Changing the open message, on the Own words card.
-import test_tabs { BrowserTab, css, open_tab }
+import test_tabs { BrowserTab, css }
 import ../playing { accept_offer, ask_for, change_to, laid, open_own_words, play, taught, text_of }
 
 with test_tabs
@@ -132,4 +132,51 @@ test "only an open message of one's own can be changed, and a scene puts the for
 
   tab.click("Own words")
   expect tab.is_visible("Change message") and not tab.is_visible(field)
+}
+
+test "a message is changed by the keyboard, and typing goes on from its end" {
+  tab = open_with("Be mine", "bee M E in")
+  tab.press_in("Change message", "enter")
+  for key in ["space", "j", "o"] { tab.press(key) }
+  expect tab.value(field) == "BE MINE jo"
+  for key in ["enter", "tab", "tab", "tab", "enter", "j", "o"] { tab.press(key) }
+  expect laid(tab) == ["bee", "M in E", "J", "O"] and text_of(tab, ".reading") == "“BE MINE JO”"
+}
+
+test "Escape goes back to the old message and its Undo, wherever the focus is" {
+  tab = open_with("Be mine", "bee M")
+  for target in [field, "Make a puzzle", "Cancel", "Add A"] {
+    change_to(tab, " ")
+    tab.press_in(target, "escape")
+    expect not tab.is_visible(field) and tab.is_focused("Change message")
+    expect text_of(tab, ".message") == "BE MINE" and laid(tab) == ["bee", "M"]
+  }
+
+  tab.press("ctrl+z")
+  expect laid(tab) == ["bee"]
+}
+
+test "a key on one of the form's buttons leaves the sheet alone" {
+  tab = open_with("Be mine", "bee M")
+  change_to(tab, "Be mine, Tinna")
+  for key in ["backspace", "a", "1", "ctrl+z"] {
+    tab.press_in("Make a puzzle", key)
+    expect laid(tab) == ["bee", "M"]
+  }
+}
+
+test "Escape leaves the form open when it closes a dialog or gives up a drag" {
+  tab = open_with("Be mine", "bee M")
+  tab.click("Change message")
+  tab.click("Taught words")
+  tab.press("escape")
+  expect tab.count(css("dialog")) == 0 and tab.is_visible(field)
+
+  tab.point_at(css("#piece-0"), 10, 10)
+  tab.pointer_down()
+  tab.point_at(css("#piece-1"), 10, 10)
+  expect tab.count(css(".lifted")) == 1
+  tab.press("escape")
+  tab.pointer_up()
+  expect laid(tab) == ["bee", "M"] and tab.is_visible(field)
 }

@@ -45,10 +45,11 @@ pub view OwnWordsCard() {
       if not game.is_changing { <p class="setting">"It can be done, with not a tile to spare."</p> }
       <Challenge key={puzzle.text()} puzzle={puzzle} prize={prize_for(puzzle, bench.line)} has_form={game.is_changing}>
         if game.is_changing {
-          <div class="change"><MessageForm start={puzzle.text()}/></div>
+          // A key that's meant for the message mustn't change the sheet, even from a button.
+          <div class="change" on.keydown={if event.key != "Escape" { event.stop_propagation() }}><MessageForm start={puzzle.text()}/></div>
         } else {
           <div class="choices">
-            <button class="small" on.click={game.start_changing()}>"Change message"</button>
+            <button class="small" id="change-message" on.click={game.start_changing()}>"Change message"</button>
             <button class="small" on.click={game.close_own()}>"New message"</button>
           </div>
         }
@@ -89,7 +90,7 @@ view MessageForm(start: Str = "") {
       on.input={@asked = none}
     />
     <button class="primary">"Make a puzzle"</button>
-    if game.is_changing { <button type="button" on.click={game.stop_changing()}>"Cancel"</button> }
+    if game.is_changing { <button type="button" on.click={game.cancel_change()}>"Cancel"</button> }
   </form>
   <p class="problem" role="alert">
     if not @unknown.is_empty() { <span>"Robin doesn't know {listed(@unknown)}. "</span> }
