@@ -40,6 +40,10 @@ test "on a phone, the message and the sheet are in sight with the end of the tra
   play(tab, "W I L L ewe bee M Y house")
   expect_in_sight(tab, [".message", ".reading", "#sheet", house])
 
+  // So is a message that's being changed.
+  tab.click("Change message")
+  expect_in_sight(tab, [".message", ".reading", "#sheet", house])
+
   // This message takes two rows, and the last tile is refused with a notice.
   tab.click("Message 12")
   play(tab, "M A R R Y M E star under S S in P ring A house house")
@@ -73,6 +77,30 @@ test "on the narrowest phone, a finger teaches the widest word, and it all stays
   for button in ["Taught words", "Forget TINA"] { tab.tap(button) }
   expect text_of(tab, ".taught span") == widest
   expect not tab.overflows_horizontally(css("dialog, .taught"))
+}
+
+test "on the narrowest phone, a finger changes a message, and it all stays on the card" {
+  set_time_limit(120s)
+  tab = open_blank_tab()
+  tab.add_touch_screen()
+  tab.resize(320, 800)
+  tab.visit("/")
+  tab.tap("Own words")
+  ask_for(tab, "Will you marry me")
+  for button in ["Add W", "Hint", "Change message", "Cancel", "Change message"] {
+    expect_on_card(tab)
+    tab.tap(button)
+  }
+
+  // The field has room for the message and a name.
+  tab.type("A message of your own", "Will you marry me, Tina?")
+  expect not tab.overflows_horizontally(css(".task input"))
+  for button in ["Make a puzzle", accept_offer] {
+    tab.tap(button)
+    expect_on_card(tab)
+  }
+
+  expect text_of(tab, ".message") == "WILL YOU MARRY ME TINA" and laid(tab) == ["W"]
 }
 
 test "the game goes on when nothing can be saved" {
