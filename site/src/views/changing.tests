@@ -180,3 +180,38 @@ test "Escape leaves the form open when it closes a dialog or gives up a drag" {
   tab.pointer_up()
   expect laid(tab) == ["bee", "M"] and tab.is_visible(field)
 }
+
+test "a change shows in another tab, whose form is put away only then" {
+  (first, second) = (open_with("Be mine", "bee"), open_own_words())
+  second.click("Change message")
+  second.type(field, "Be my wife")
+  play(first, "M")
+  expect second.value(field) == "Be my wife" and laid(second) == ["bee", "M"]
+
+  change_to(first, "Be mine forever")
+  expect text_of(second, ".message") == "BE MINE FOREVER" and laid(second) == ["bee", "M"]
+  expect not second.is_visible(field) and second.is_disabled("Undo")
+}
+
+test "a tab that has missed another's save carries its own message's tiles, and erases none" {
+  (message, pieces, notice) =
+    each(("Be my wife", "bee M Y", saved_notice), ("Be mine forever", "bee M", ""))
+  tab = open_with("Be mine", "bee M")
+  tab.click("Change message")
+  tab.store(
+    :local,
+    "proposal-in-pieces",
+    `{"own_message": "BE MY WIFE", "drafts": {"own:BE MINE": "bee M", "own:BE MY WIFE": "bee M Y"}}`,
+    is_heard: false,
+  )
+  ask_for(tab, message)
+  expect laid(tab).join(" ") == pieces and text_of(tab, ".refusal") == notice
+}
+
+test "a message is changed even when nothing can be saved" {
+  tab = open_with("Be mine", "bee")
+  tab.set_storage_full(true)
+  play(tab, "M")
+  change_to(tab, "Be mine forever")
+  expect text_of(tab, ".message") == "BE MINE FOREVER" and laid(tab) == ["bee", "M"]
+}
