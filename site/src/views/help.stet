@@ -31,6 +31,9 @@ pub view Help(on.close) {
       <li>"A group can be placed like a tile. What's put in a group goes into its first tile."</li>
       <li>"Whatever is on or over a thing has that thing under it, and beside goes both ways."</li>
       <li>"Robin shows every reading. If any of them is your message, you've said it."</li>
+      <li>
+        "In Own words, Change message lets you edit your message and carry on with the same tiles, if it allows that many. The old message keeps its sheet, and a message that already has tiles opens with those."
+      </li>
     </ul>
     <details>
       <summary>"Teaching Robin words, and sending them"</summary>

@@ -38,3 +38,9 @@ test "the help explains teaching, with its limits" {
     expect tab.has_text(css(".teaching"), words)
   }
 }
+
+test "the help mentions Change message" {
+  tab = open_tab("/")
+  tab.click("Help")
+  expect tab.has_text(css("dialog"), "Change message lets you edit your message")
+}
