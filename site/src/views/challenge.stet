@@ -15,7 +15,9 @@ pub view Challenge(puzzle: Puzzle, prize: Prize, has_form: Bool = false, childre
 
   <Message puzzle={puzzle} is_hinted={@is_hinted}/>
   <footer>
-    if not has_form { <Verdict puzzle={puzzle} prize={prize} is_hinted={@is_hinted}/> }
+    if not has_form {
+      <Verdict puzzle={puzzle} prize={prize} is_hinted={@is_hinted}/>
+    }
     if not has_form and prize is not :golden {
       <button
         class="small"

@@ -43,7 +43,9 @@ pub view Sheet() {
     <p class="refusal" role="alert">
       match bench.notice {
         some(:refused(refusal)) => { {explain(refusal)} }
-        some(:saved_sheet) => <span>"This message already had tiles, so here is its saved sheet."</span>
+        some(:saved_sheet) => <span>
+          "This message already had tiles, so here is its saved sheet."
+        </span>
         none => {}
       }
     </p>

@@ -42,14 +42,25 @@ pub view OwnWordsCard() {
       <TaughtWords/>
     </header>
     if game.own_puzzle is some(puzzle) {
-      if not game.is_changing { <p class="setting">"It can be done, with not a tile to spare."</p> }
-      <Challenge key={puzzle.text()} puzzle={puzzle} prize={prize_for(puzzle, bench.line)} has_form={game.is_changing}>
+      if not game.is_changing {
+        <p class="setting">"It can be done, with not a tile to spare."</p>
+      }
+      <Challenge
+        key={puzzle.text()}
+        puzzle={puzzle}
+        prize={prize_for(puzzle, bench.line)}
+        has_form={game.is_changing}
+      >
         if game.is_changing {
           // A key that's meant for the message mustn't change the sheet, even from a button.
-          <div class="change" on.keydown={if event.key != "Escape" { event.stop_propagation() }}><MessageForm start={puzzle.text()}/></div>
+          <div class="change" on.keydown={if event.key != "Escape" { event.stop_propagation() }}>
+            <MessageForm start={puzzle.text()}/>
+          </div>
         } else {
           <div class="choices">
-            <button class="small" id="change-message" on.click={game.start_changing()}>"Change message"</button>
+            <button class="small" id="change-message" on.click={game.start_changing()}>
+              "Change message"
+            </button>
             <button class="small" on.click={game.close_own()}>"New message"</button>
           </div>
         }
@@ -90,7 +101,9 @@ view MessageForm(start: Str = "") {
       on.input={@asked = none}
     />
     <button class="primary">"Make a puzzle"</button>
-    if game.is_changing { <button type="button" on.click={game.cancel_change()}>"Cancel"</button> }
+    if game.is_changing {
+      <button type="button" on.click={game.cancel_change()}>"Cancel"</button>
+    }
   </form>
   <p class="problem" role="alert">
     if not @unknown.is_empty() { <span>"Robin doesn't know {listed(@unknown)}. "</span> }
