@@ -87,6 +87,7 @@ pub fn Progress.vocabulary_for(self, sheet: Str) -> Vocabulary {
 
 pub fn Progress.draft(self, sheet: Str, allowance: Allowance) -> Board {
   claim result.allowance == allowance
+  claim if (@drafts.get(sheet) else "") == "" { result.line.is_empty() }
   claim result.vocabulary.taught
     == if sheet.starts_with("own:") { @vocabulary().taught } else { [] }
   claim every line: List<Piece> {
@@ -97,6 +98,7 @@ pub fn Progress.draft(self, sheet: Str, allowance: Allowance) -> Board {
     }
   }
 
+  prove line_text(List<Piece>()) == "" and line_cost(List<Piece>()) == 0
   vocabulary = @vocabulary_for(sheet)
   load_board(@drafts.get(sheet) else "", allowance, vocabulary)
     else Board.empty(allowance, vocabulary)
@@ -191,6 +193,18 @@ pub fn Progress.teach_message(edit self, message: [Text]) -> ignorable Puzzle {
   puzzle
 }
 
+// This arrangement is saved on the sheet, and is within the limits.
+spec fn Progress.holds(self, sheet: Text, line: [Piece], allowance: Allowance) -> Bool {
+  @drafts.get(sheet) is some(text)
+    and text == line_text(line)
+    and @vocabulary_for(sheet) returns _
+    and may_lay(line, allowance, @vocabulary_for(sheet))
+}
+
+spec fn Progress.opens_with(self, sheet: Text, line: [Piece], allowance: Allowance) -> Bool {
+  if @draft(sheet, allowance) returns board { board.line == line }
+}
+
 // Which sheet a changed message opens with.
 pub type Opening = same_sheet | carried_tiles | saved_sheet
 
@@ -199,6 +213,39 @@ pub data Overfull { tiles: Int, allowance: Int }
 
 // Opens a message as `teach_message` does. If its sheet is empty, it gets the tiles of `from`.
 pub fn Progress.change_message(edit self, from: Puzzle, message: [Text]) -> Opening {
+  spec old_name = "own:" + from.text()
+  spec new_name = "own:" + message.join(" ")
+  claim if fails { identical(self, old self) } else { @own_message == message.join(" ") }
+  claim if succeeds { (result is :same_sheet) == (new_name == old_name) }
+  claim if succeeds and result is not :carried_tiles { identical(@drafts, old @drafts) }
+
+  // No arrangement is lost. The new message's is one that's within its allowance.
+  claim every sheet: Text, line: List<Piece>, allowance: Allowance {
+    if sheet != new_name and (old self).holds(sheet, line, allowance) {
+      @opens_with(sheet, line, allowance)
+    }
+  }
+
+  claim every line: List<Piece> {
+    if succeeds
+        and Puzzle(message, vocabulary: @vocabulary()) returns puzzle
+        and (old self).holds(new_name, line, puzzle.allowance)
+        and not line.is_empty() {
+      result is not :carried_tiles and @opens_with(new_name, line, puzzle.allowance)
+    }
+  }
+
+  // Another message with nothing on its sheet gets the old one's arrangement, and can hold it.
+  claim every line: List<Piece> {
+    if succeeds
+        and Puzzle(message, vocabulary: @vocabulary()) returns puzzle
+        and new_name != old_name
+        and (old self).holds(old_name, line, from.allowance)
+        and ((old @drafts).get(new_name) else "") == "" {
+      result is :carried_tiles and @opens_with(new_name, line, puzzle.allowance)
+    }
+  }
+
   var next = self
   allowance = next.teach_message(message).allowance
   (old_sheet, new_sheet) = (own_prefix + from.text(), own_prefix + next.own_message)
@@ -209,7 +256,13 @@ pub fn Progress.change_message(edit self, from: Puzzle, message: [Text]) -> Open
     carried = next.draft(old_sheet, from.allowance)
     if carried.tiles_used() > allowance { fail Overfull { tiles: carried.tiles_used(), allowance } }
 
+    prove every line: List<Piece> {
+      if (old self).holds(old_name, line, from.allowance) { carried.line == line }
+    }
+
+    prove carried.line.is_empty() or may_lay(carried.line, allowance, carried.vocabulary)
     next.keep_draft(new_sheet, carried.line)
+    prove next.opens_with(new_sheet, carried.line, allowance)
     Opening.carried_tiles
   } else {
     Opening.saved_sheet
