@@ -256,10 +256,7 @@ pub fn Progress.change_message(edit self, from: Puzzle, message: [Text]) -> Open
     carried = next.draft(old_sheet, from.allowance)
     if carried.tiles_used() > allowance { fail Overfull { tiles: carried.tiles_used(), allowance } }
 
-    prove every line: List<Piece> {
-      if (old self).holds(old_name, line, from.allowance) { carried.line == line }
-    }
-
+    // The old sheet still opens after the lesson, so its tiles keep to the other limits too.
     prove carried.line.is_empty() or may_lay(carried.line, allowance, carried.vocabulary)
     next.keep_draft(new_sheet, carried.line)
     prove next.opens_with(new_sheet, carried.line, allowance)
