@@ -3,7 +3,7 @@
 A picture-puzzle game. A shy hedgehog wants to propose to Robin, and can afford only a few letter tiles. Positions are free, and each says its own name, so a W in a G reads as WING.
 
 - **Play the story,** which has twelve messages. Click, type or drag tiles onto the sheet. Group them by dropping one on another, or with the buttons for in, on, over, under and beside. Robin reads whatever is there, and answers it. Matching the thriftiest known arrangement wins a golden heart.
-- **Own words** lets you lay out anything, or type a message to turn it into a puzzle. Robin offers to learn the words that she doesn't know, such as a name, and **Taught words** lets you add and forget them.
+- **Own words** lets you lay out anything, or type a message to turn it into a puzzle. Robin offers to learn the words that she doesn't know, such as a name, and **Taught words** lets you add and forget them. **Change message** edits the open message, and carries on with the same tiles.
 - **Look closer** enlarges the arrangement, in a picture that you can move and zoom.
 - **Share** makes a link that shows your arrangement to a friend as a riddle.
 - **Help** has the rules, the keys, how to teach Robin, and her built-in vocabulary of about 1,200 words.
@@ -67,6 +67,7 @@ The claims are in site/src/rules. They're about calls that return, so they don't
 - **Keeping a try never makes a saved best worse.** After a solution, the best is at least as cheap as that one. The other messages' bests are left alone, and none of the other methods of Progress changes any. The proof stops at the Progress value, so the page's passing each move to it, and the browser's keeping it, are only tested.
 - **There are never more than 50 taught words, and each keeps to rule 10,** even those from a link or from saved data (vocabulary.stet).
 - **After teaching or forgetting, every sheet opens with the arrangement that it had** (progress.stet). A change that's accepted adds or removes just the words that it was asked to, and one that's refused changes nothing. Neither touches a saved best, and a story's sheet has no taught words. That a change is refused only for the reasons in rules 10, 11 and 13, and that the open message stays a puzzle, are only tested.
+- **Changing a message loses no arrangement** (progress.stet). Every other sheet, including the old message's, opens with what it had, and so does the new message's if it had tiles within its allowance. If nothing was on it, it opens with the old sheet's arrangement. A change that's refused changes nothing and teaches nothing, and making the same message again writes no sheet. The proof stops at the Progress value. That the page passes it the open message, and that a change is refused only for the reasons given above, are only tested.
 - **A riddle has just the readings that its sender had, and holds no words that its tiles don't say** (riddle.stet). It keeps the sender's message if they do say it. The order of the readings, and turning a riddle into a link and back, are only tested.
 - **A board's text reads back as the same arrangement** (notation.stet), which is how drafts and bests are kept.
 
@@ -78,15 +79,16 @@ The claims are in site/src/rules. They're about calls that return, so they don't
 - That a move puts the right piece in the right place. Every way to place a piece in a line of up to six is compared with a plain model.
 - That the sheet on show is the one that's saved, and its allowance is the open message's. Both are checked after every event in the page tests (bench.stet).
 - That Undo and Redo go by the words that Robin knows now, and that a tab which has missed another's lesson can't spoil a sheet.
+- Change message's form, Cancel and Escape, what happens to Undo, and the notice that a saved sheet was opened. Random runs of changes are compared with a plain model.
 - How typed text is made into words, and which reason a notice gives.
-- That the message stays in sight at 390 by 800, and the form and the offer stay on their card at 320. A sheet that's too tall to share the window with the tray still has to be scrolled.
+- That the message stays in sight at 390 by 800, and the buttons, the form and the offer stay on their card at 320. A sheet that's too tall to share the window with the tray still has to be scrolled.
 - Robin's answers, the hints, the keepsake's totals, links, and saving in the browser, including from two tabs.
 - That looking closer shows each tile at least 24 pixels wide, in windows of 1280 by 800 and 390 by 800, and that no key or button changes anything meanwhile.
 - Everything else on the screen: that the picture matches the arrangement and wraps as one line, that the bubble lists the readings and says when some are out of sight, and the buttons, keys and dragging. One test scrolls through 500 readings, and one plays the whole story.
 
 ## The code
 
-In site/src, rules/ has plain types and functions, art/ has the SVG, and views/ has the parts of the page. The state is in game.stet (the open message and what's saved), bench.stet (the arrangement and its history) and hand.stet (a drag).
+In site/src, rules/ has plain types and functions, art/ has the SVG, and views/ has the parts of the page. The state is in game.stet (the open message, whether it's being changed, and what's saved), bench.stet (the arrangement and its history) and hand.stet (a drag).
 
 It uses Stet's look, icons, dialog, shortcuts, undo, zoomable and the drag helper from extra/sortable. It leaves these parts:
 
