@@ -8,7 +8,7 @@ A picture-puzzle game. A shy hedgehog wants to propose to Robin, and can afford 
 - **Share** makes a link that shows your arrangement to a friend as a riddle.
 - **Help** has the rules, the keys, how to teach Robin, and her built-in vocabulary of about 1,200 words.
 
-Progress is saved in the browser. Tabs can be on different messages, but two that are on the same one share its sheet, and a move in one clears the other's Undo. The page is written in Stet, whose pages are experimental, and it has been tried only in Chromium.
+Progress is saved in the browser. Tabs can be on different messages of the story, but Own words has the same open message in every tab. Two tabs on the same message share its sheet, and a move in one clears the other's Undo. The page is written in Stet, whose pages are experimental, and it has been tried only in Chromium.
 
     stet run --watch    # serves it at http://127.0.0.1:8080
     stet test           # needs Node 22.15 or later, and Chromium
@@ -54,22 +54,24 @@ The brief left these open, and this is how they were decided:
 
 ## What's proved
 
-The claims are in site/src/rules. They're about calls that return, so they don't rule out a panic. They take the built-in words and the drawings' names as given, and hold for any taught words.
+The claims are in site/src/rules, and are about the rules alone. That the page hands them the right sheet and message, draws their answers, and saves them in the browser is only tested. They don't rule out a panic. They take the built-in words and the drawings' names as given, and hold for any taught words.
 
-- **The bubble is given every reading, once each, and nothing else** (spelling.stet, reading.stet, hearing.stet, speech.stet). A reading is a sequence of known words that the arrangement spells, apart from their apostrophes. If the message is one of them, it comes first, and each comes with the answer to its own words. The proof stops at what the bubble is given, and drawing that is only tested.
-- **A over B reads just as B under A does,** which is the same picture.
+- **Robin has every reading, once each, and nothing else** (spelling.stet, reading.stet, hearing.stet, speech.stet). A reading is a row of known words that the arrangement spells, apart from their apostrophes. If the message is one of them, it comes first. Each comes with the answer to its own words, but what that answer says is only tested.
+- **A over B reads just as B under A does** (spelling.stet).
 - **A message counts as said exactly when** it's one of the readings and the tiles are within the allowance (puzzle.stet).
-- **No board breaks a limit,** even one from a link or from saved data (board.stet). The limits are its allowance, 16 tiles, 256 spellings, 500 readings and three levels of "in". An arrangement that's within them all is never refused, and the counts that they go by are exact.
-- **A refused move changes nothing,** and moving, grouping and ungrouping don't change the number of tiles (moves.stet). Which moves make sense, and where a piece lands, are only tested.
-- **Every puzzle has a known arrangement that says its message, and is within its allowance and all the other limits** (puzzle.stet). That holds because the solver's answer is checked each time a puzzle is made. If it breaks a limit, the simplest arrangement that isn't too deep is tried, and one that said something else would be a panic. The proof is about the finished arrangement, and not the moves that lead to it.
-- **No arrangement says a puzzle's message with fewer tiles than the known one, unless it has a tile inside more than three others** (untangling.stet, runs.stet). A message is called too long only if every arrangement within that depth takes over 16 tiles.
+- **No sheet breaks a limit,** even one from a link or from saved data (board.stet). The limits are its allowance, 16 tiles, 256 spellings, 500 readings and three levels of "in". An arrangement that's within them all is never refused.
+- **A refused move changes nothing,** and moving, grouping and ungrouping don't change the number of tiles (board.stet, moves.stet). Which moves make sense, and where a piece lands, are only tested.
+- **Every puzzle has a known arrangement that says its message within all the limits** (puzzle.stet). This is checked each time a puzzle is made, and one that fails the check isn't offered. That the arrangement can be laid move by move is only tested.
+- **Nothing that the sheet can hold says a puzzle's message with fewer tiles than the known arrangement** (puzzle.stet, untangling.stet, runs.stet). A message is called too long only if no sheet can say it. Which messages are called too tangled is only tested, and a sheet can say some of those (rule 6).
 - **A heart is won exactly by a solution, and a golden heart exactly by one that nothing the sheet can hold beats** (progress.stet). A saved heart has to be a solution too, whatever text was saved.
-- **Keeping a try never makes a saved best worse.** After a solution, the best is at least as cheap as that one. The other messages' bests are left alone, and none of the other methods of Progress changes any. The proof stops at the Progress value, so the page's passing each move to it, and the browser's keeping it, are only tested.
-- **There are never more than 50 taught words, and each keeps to rule 10,** even those from a link or from saved data (vocabulary.stet).
-- **After teaching or forgetting, every sheet opens with the arrangement that it had** (progress.stet). A change that's accepted adds or removes just the words that it was asked to, and one that's refused changes nothing. Neither touches a saved best, and a story's sheet has no taught words. That a change is refused only for the reasons in rules 10, 11 and 13, and that the open message stays a puzzle, are only tested.
-- **Changing a message loses no arrangement** (progress.stet). Every other sheet, including the old message's, opens with what it had, and so does the new message's if it had tiles within its allowance. If nothing was on it, it opens with the old sheet's arrangement. A change that's refused changes nothing and teaches nothing, and making the same message again writes no sheet. The proof stops at the Progress value. That the page passes it the open message, and that a change is refused only for the reasons given above, are only tested.
-- **A riddle has just the readings that its sender had, and holds no words that its tiles don't say** (riddle.stet). It keeps the sender's message if they do say it. The order of the readings, and turning a riddle into a link and back, are only tested.
-- **A board's text reads back as the same arrangement** (notation.stet), which is how drafts and bests are kept.
+- **In the story, a later try never makes a message's best solution worse** (progress.stet). After a solution, the best has no more tiles than that one. Playing another message, teaching, forgetting and changing a message all leave it alone.
+- **There are never more than 50 taught words, and each is a word as rule 10 defines it,** even those from a link or from saved data (vocabulary.stet).
+- **Teaching or forgetting leaves every sheet's arrangement saved, and within the limits** (progress.stet). If it's refused, nothing changes. The Taught words list adds or removes just the word that it's given, and the story uses no taught word. Which words a typed message teaches, and when a word is refused for the sake of a sheet or a message, are only tested.
+- **Changing a message loses no saved arrangement** (progress.stet). The old message's sheet and all the others keep what they have when the change is made. The new message keeps its own tiles, or gets the old sheet's if it has none. A refused change changes nothing and teaches nothing, and making the same message again changes no sheet. When a change is refused is only tested.
+- **A riddle is made with just the readings that its sender has, and no words that its tiles don't say** (riddle.stet). It keeps the sender's message if they do say it. That the link brings the friend the same riddle, with its readings in the same order, is only tested.
+- **An arrangement that's saved as text reads back the same** (notation.stet).
+
+A sheet that's kept can still be out of reach, since it's opened by typing its message, and no claim says that the message is still offered. That's only tested, and only for the open message. A word that's taught later can make another message too tangled, until that word is forgotten.
 
 ## What's only tested
 
