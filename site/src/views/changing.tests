@@ -215,3 +215,38 @@ test "a message is changed even when nothing can be saved" {
   change_to(tab, "Be mine forever")
   expect text_of(tab, ".message") == "BE MINE FOREVER" and laid(tab) == ["bee", "M"]
 }
+
+const proposal = "W I L L ewe M A R R Y M E"
+
+test "tiles that are removed to fit a shorter message stay on the old message's sheet" {
+  set_time_limit(120s)
+  tab = open_own_words()
+  ask_for(tab, "Will you marry me, Tina")
+  tab.click(accept_offer)
+  play(tab, "{proposal} T A in")
+  change_to(tab, "Will you marry me")
+  expect tab.has_text(css(".problem"), "Your sheet has 14 tiles, and that message allows only 12.")
+  for button in ["Remove", "Make a puzzle"] { tab.click(button) }
+  expect laid(tab).join(" ") == proposal
+  expect text_of(tab, ".verdict") == "Said with 12 tiles. That's a golden heart!"
+
+  tab.reload()
+  start_anew(tab, "Will you marry me, Tina")
+  expect laid(tab).join(" ") == "{proposal} T in A"
+  expect text_of(tab, ".verdict") == "Said with 14 tiles. That's a golden heart!"
+}
+
+test "Cancel and a reload both drop the moves that were made with the form open" {
+  set_time_limit(120s)
+  tab = open_with("Will you marry me", proposal)
+  for button in ["Change message", css("#piece-0"), "Remove"] { tab.click(button) }
+  expect laid(tab).join(" ") == "I L L ewe M A R R Y M E"
+  tab.click("Cancel")
+  expect laid(tab).join(" ") == proposal
+  tab.click("Undo")
+  expect laid(tab).join(" ") == "W I L L ewe M A R R Y M"
+
+  for button in ["Redo", "Change message", css("#piece-0"), "Remove"] { tab.click(button) }
+  tab.reload()
+  expect laid(tab).join(" ") == proposal
+}
