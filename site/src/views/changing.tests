@@ -1,4 +1,5 @@
 // Changing the open message, on the Own words card.
+import random
 import test_tabs { BrowserTab, css }
 import ../playing { accept_offer, ask_for, change_to, laid, open_own_words, play, taught, text_of }
 
@@ -249,4 +250,67 @@ test "Cancel and a reload both drop the moves that were made with the form open"
   for button in ["Redo", "Change message", css("#piece-0"), "Remove"] { tab.click(button) }
   tab.reload()
   expect laid(tab).join(" ") == proposal
+}
+
+type Ending = cancel | escape | same_message | reload | story | empty_sheet | own_tiles
+
+const move_buttons: List<Text> = [
+  "Add A", "Add ear", "in", "over", "Left", "Right", "Ungroup", "Remove", "Clear", "Undo", "Redo",
+]
+
+// Every arrangement that Redo and then Undo lead through.
+fn walk_history(tab: BrowserTab) -> List<Text> {
+  var seen = List<Text>()
+  for button in ["Redo", "Undo"] {
+    while tab.is_enabled(button) {
+      tab.click(button)
+      seen.push(laid(tab).join(" "))
+    }
+  }
+
+  seen
+}
+
+test "whatever is moved with the form open, and however that ends, no saved sheet is lost" {
+  set_time_limit(180s)
+  ending = each(Ending.all)
+  var rng = random.new(Int(ending))
+  tab = open_with("Be my wife", "bee M Y")
+  start_anew(tab, "Be mine forever")
+  play(tab, "bee M E in four")
+  for button in ["Undo", "Change message"] { tab.click(button) }
+
+  (before, old_sheet) = (saved_text(tab), laid(tab))
+  var moves = 0
+  while moves < 8 or laid(tab) == old_sheet {
+    usable = move_buttons.filter(button => tab.is_enabled(button))
+    tab.click(usable[rng.below(usable.size)])
+    expect saved_text(tab) == before
+    moves += 1
+  }
+
+  moved = laid(tab)
+  match ending {
+    :cancel => tab.click("Cancel")
+    :escape => tab.press("escape")
+    :same_message => ask_for(tab, "be mine, forever!")
+    :reload => tab.reload()
+    :story => for button in ["Message 1", "Own words"] { tab.click(button) }
+    :empty_sheet => ask_for(tab, "Will you marry me")
+    :own_tiles => ask_for(tab, "Be my wife")
+  }
+
+  if ending is :empty_sheet | :own_tiles {
+    tab.reload()
+    expect laid(tab) == if ending is :empty_sheet { moved } else { ["bee", "M", "Y"] }
+    start_anew(tab, "Be mine forever")
+  }
+
+  expect laid(tab) == old_sheet and not tab.is_visible(field)
+  expect walk_history(tab).join(", ")
+    == if ending is :cancel | :escape | :same_message {
+      "bee M in E four, bee M in E, bee M E, bee M, bee, "
+    } else {
+      ""
+    }
 }
