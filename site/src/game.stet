@@ -3,6 +3,7 @@ import storage
 import ./bench
 import ./rules/album { Album }
 import ./rules/board { Board, max_tiles }
+import ./rules/pieces { Piece }
 import ./rules/progress { Opening, Progress, own_prefix, puzzle_for }
 import ./rules/puzzle { Puzzle }
 import ./rules/story { scenes }
@@ -49,8 +50,8 @@ task stop_changing_on_leaving {
 // Opens a message of the player's own, and teaches Robin any of its words that she doesn't know.
 // If one is open already, this is a change to it.
 pub fn choose_own(words: [Text]) {
-  from = @own_puzzle
-  opening = @saved.change(it => open_own(edit it, from, words))
+  (from, tiles) = (@own_puzzle, bench.line)
+  opening = @saved.change(it => open_own(edit it, from, tiles, words))
   @is_changing = false
   bench.catch_up()
   if opening is some(:saved_sheet) { bench.announce_saved_sheet() }
@@ -59,11 +60,11 @@ pub fn choose_own(words: [Text]) {
 // This fails as `choose_own` would, but changes nothing.
 pub fn rehearse_own(words: [Text]) {
   var trial = copy @saved.value
-  _ = open_own(edit trial, @own_puzzle, words)
+  _ = open_own(edit trial, @own_puzzle, bench.line, words)
 }
 
-fn open_own(edit progress: Progress, from: Puzzle?, words: [Text]) -> Opening? {
-  if from is some(puzzle) { return progress.change_message(puzzle, words) }
+fn open_own(edit progress: Progress, from: Puzzle?, tiles: [Piece], words: [Text]) -> Opening? {
+  if from is some(puzzle) { return progress.change_message(puzzle, tiles, words) }
 
   progress.teach_message(words)
   none

@@ -118,8 +118,12 @@ pub fn puzzle_for(typed: Str, vocabulary: Vocabulary) -> Puzzle? {
 }
 
 // What a change to the taught words would spoil. A sheet is named by its message, which may be
-// empty.
-pub type Obstacle = sheet(message: Text) | tangles_message(Text) | in_message(word: Text)
+// empty. Moved tiles are those of a change of message, which are on no saved sheet yet.
+pub type Obstacle =
+  | sheet(message: Text)
+  | moved_tiles
+  | tangles_message(Text)
+  | in_message(word: Text)
 
 // Whatever arrangement a sheet held before, it still opens with.
 spec fn keeps_sheets(before: Progress, after: Progress) -> Bool {
@@ -211,8 +215,14 @@ pub type Opening = same_sheet | carried_tiles | saved_sheet
 // The sheet has more tiles than the changed message allows.
 pub data Overfull { tiles: Int, allowance: Int }
 
-// Opens a message as `teach_message` does. If its sheet is empty, it gets the tiles of `from`.
-pub fn Progress.change_message(edit self, from: Puzzle, message: [Text]) -> Opening {
+// Opens a message as `teach_message` does. If its sheet is empty, it gets the tiles, which the
+// player may have moved since they were saved for `from`.
+pub fn Progress.change_message(
+  edit self,
+  from: Puzzle,
+  tiles: [Piece],
+  message: [Text],
+) -> Opening {
   spec old_name = "own:" + from.text()
   spec new_name = "own:" + message.join(" ")
   claim if fails { identical(self, old self) } else { @own_message == message.join(" ") }
@@ -235,15 +245,12 @@ pub fn Progress.change_message(edit self, from: Puzzle, message: [Text]) -> Open
     }
   }
 
-  // Another message with nothing on its sheet gets the old one's arrangement, and can hold it.
-  claim every line: List<Piece> {
-    if succeeds
-        and Puzzle(message, vocabulary: @vocabulary()) returns puzzle
-        and new_name != old_name
-        and (old self).holds(old_name, line, from.allowance)
-        and ((old @drafts).get(new_name) else "") == "" {
-      result is :carried_tiles and @opens_with(new_name, line, puzzle.allowance)
-    }
+  // Another message with nothing on its sheet gets the tiles, and can hold them.
+  claim if succeeds
+      and Puzzle(message, vocabulary: @vocabulary()) returns puzzle
+      and new_name != old_name
+      and ((old @drafts).get(new_name) else "") == "" {
+    result is :carried_tiles and @opens_with(new_name, tiles, puzzle.allowance)
   }
 
   var next = self
@@ -253,11 +260,9 @@ pub fn Progress.change_message(edit self, from: Puzzle, message: [Text]) -> Open
   opening = if new_sheet == old_sheet {
     Opening.same_sheet
   } else if next.draft(new_sheet, allowance).line.is_empty() {
-    carried = next.draft(old_sheet, from.allowance)
-    if carried.tiles_used() > allowance { fail Overfull { tiles: carried.tiles_used(), allowance } }
+    if tile_count(tiles) > allowance { fail Overfull { tiles: tile_count(tiles), allowance } }
 
-    // The old sheet still opens after the lesson, so its tiles keep to the other limits too.
-    prove carried.line.is_empty() or may_lay(carried.line, allowance, carried.vocabulary)
+    carried = Board.of(tiles, allowance, next.vocabulary()) catch _ { fail Obstacle.moved_tiles }
     next.keep_draft(new_sheet, carried.line)
     prove next.opens_with(new_sheet, carried.line, allowance)
     Opening.carried_tiles

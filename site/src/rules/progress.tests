@@ -160,7 +160,8 @@ fn open_puzzle(progress: Progress) -> Puzzle {
 
 fn change(edit progress: Progress, typed: Str) -> Opening {
   from = open_puzzle(progress)
-  progress.change_message(from, words_of(typed))
+  tiles = progress.draft("own:{from.text()}", from.allowance).line
+  progress.change_message(from, tiles, words_of(typed))
 }
 
 test "a changed message gets the tiles, even on a sheet that was cleared" {
@@ -208,6 +209,19 @@ test "a change teaches no word that would spoil the old sheet or the old message
   lay(edit progress, fourteen, "A")
   expect change(edit progress, "be mine aa") fails Obstacle.tangles_message(fourteen)
   expect progress.taught == ["ANNIVERSARY"]
+}
+
+test "moved tiles go to the new message alone, unless its words give them too many readings" {
+  var progress = Progress()
+  lay(edit progress, "happy anniversary", "H A")
+  (before, from) = (copy progress, open_puzzle(progress))
+  message = words_of("happy birthday aa")
+  expect progress.change_message(from, line(fourteen), message) fails Obstacle.moved_tiles
+  expect progress == before
+
+  expect progress.change_message(from, line("A A"), message) == :carried_tiles
+  expect progress.draft("own:HAPPY BIRTHDAY AA", 16).line == line("A A")
+  expect progress.draft("own:HAPPY ANNIVERSARY", 16).line == line("H A")
 }
 
 // The allowances were worked out by hand. The last two differ only in a word that's taught.

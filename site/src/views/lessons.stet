@@ -86,6 +86,8 @@ pub fn explain_obstacle(obstacle: Obstacle) -> Text {
       which = if message.is_empty() { "with no message" } else { "for “{message}”" }
       "Your sheet {which} would then have too many readings. Change that sheet, or forget another word, first."
     }
+    :moved_tiles =>
+      "The tiles that you've moved would then have too many readings. Change them, or forget another word, first."
     :tangles_message(message) =>
       "Your open message, “{message}”, would then be too tangled for Robin to read."
     :in_message(word) => "“{word}” is in your open message. Choose New message first."
