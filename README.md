@@ -34,8 +34,8 @@ Progress is saved in the browser. Tabs can be on different messages of the story
 15. Robin goes by phrases, and not grammar. She says a happy yes to any reading that contains MARRY ME, BE MINE, or BE MY followed by WIFE, HUSBAND, GIRLFRIEND, BOYFRIEND or VALENTINE, unless it has a no, an insult, a hunter or an answer of its own. A taught word ending in N'T is a no, except in WON'T YOU, and other taught words are plain to her. I CAN'T LIVE WITHOUT YOU and I LOVE NOBODY BUT YOU delight her.
 16. At 390 by 800, the message stays in sight with the sheet and the tray. At 320 wide, the Own words form stays on its card.
 17. In Own words, Change message shows the form, filled in with the open message. What's typed is treated as a new message is. The puzzle opens with the tiles that were on the sheet, in the same order and groups, and Undo starts afresh. If the new message already has tiles on a sheet of its own, that sheet opens instead, and a notice says so.
-18. Changing a message never loses an arrangement, the old message's or the new one's. The old message keeps its sheet, for when it's typed again.
-19. A change that's refused or cancelled changes nothing, and teaches nothing. When it's refused, a notice says why, and the form stays open. Cancel, Escape or making the same message again goes back to the old message, with its sheet and its Undo.
+18. Changing a message never loses an arrangement, the old message's or the new one's. Moves that are made while the form is open belong to the change, and go to the new message unless it has tiles of its own. The old message keeps what it had when Change message was chosen, for when it's typed again.
+19. A change that's refused or cancelled changes nothing, and teaches nothing. When it's refused, a notice says why, and the form stays open. Cancel, Escape or making the same message again goes back to the old message, with the sheet and the Undo that it had then. A reload, or going to the story, also drops the change.
 
 The brief left these open, and this is how they were decided:
 
@@ -50,7 +50,8 @@ The brief left these open, and this is how they were decided:
 - A link that carries a word which is in none of its readings is damaged, since Share never makes one.
 - The two phrases that delight Robin do so only as a whole reading. With a name added, she hears the no in them.
 - A change of message is refused if it would bring more tiles than the new message allows, since rule 4 comes first. The notice gives both numbers, and points to New message.
-- The old message is the open one until the change is made. So it stays on the card, a move made meanwhile is a move on its sheet, and a word that would get it refused isn't taught.
+- The old message is the open one until the change is made. So it stays on the card, its allowance holds for the moves made meanwhile, and a word that would get it or its saved sheet refused isn't taught. Nor is one that would take the moved tiles past 500 readings.
+- Other tabs don't see a change's moves until it's made. A move in another tab is a move on the old sheet, and a change follows it only if its own tiles are as they were. Opening another message there drops the change. If a word that's taught there gives the moved tiles too many readings, the old sheet is shown with a notice, and Undo brings them back once the word is forgotten.
 
 ## What's proved
 
@@ -90,7 +91,7 @@ A sheet that's kept can still be out of reach, since it's opened by typing its m
 
 ## The code
 
-In site/src, rules/ has plain types and functions, art/ has the SVG, and views/ has the parts of the page. The state is in game.stet (the open message, whether it's being changed, and what's saved), bench.stet (the arrangement and its history) and hand.stet (a drag).
+In site/src, rules/ has plain types and functions, art/ has the SVG, and views/ has the parts of the page. The state is in game.stet (the open message, and what's saved), bench.stet (the arrangement, its history, and what's put aside during a change of message) and hand.stet (a drag).
 
 It uses Stet's look, icons, dialog, shortcuts, undo, zoomable and the drag helper from extra/sortable. It leaves these parts:
 

@@ -5,11 +5,18 @@ import ./rules/board { Board, Refusal, max_tiles }
 import ./rules/moves { Move }
 import ./rules/pieces { Position }
 import ./rules/tiles { Tile }
+import ./rules/vocabulary { Vocabulary }
 
 data Work { sheet_name: Text, board: Board, focus: Int }
 
 var work = resumed()
 var history = undo.History<Work>.new()
+
+// While the open message is being changed, its own sheet and history are put aside here. The moves
+// that are made meanwhile belong to the change, and aren't saved.
+data Aside { work: Work, history: undo.History<Work> }
+
+var aside: Aside? = none
 
 // Why the latest move wasn't made, or why a changed message didn't bring its tiles.
 pub type Notice = refused(Refusal) | saved_sheet
@@ -23,12 +30,16 @@ pub live tiles_used = @work.board.tiles_used()
 pub live selected = @work.focus
 pub live can_undo = @history.can_undo()
 pub live can_redo = @history.can_redo()
+pub live is_changing = @aside is not none
 
 // Board proves that it stays within its own allowance. This says that it's the open message's.
 tested claim @allowance == (game.puzzle?.allowance else max_tiles)
 
 // Each move saves the whole sheet, so it would erase anything that's saved and isn't on show.
-tested claim @work.board == game.draft()
+tested claim (@aside?.work else @work).board == game.draft()
+
+// A change's tiles go by the words that Robin knows now, too.
+tested claim @vocabulary == game.draft().vocabulary
 
 // The grouping buttons work on the piece at this index and the next. Those are the selected piece
 // and the one before it, unless it's the first.
@@ -47,19 +58,65 @@ pub fn open(scene_index: Int?) {
   change_sheet()
 }
 
+pub fn start_change() { @aside = Aside { work: @work, history: @history } }
+
+// Goes back to the open message's own sheet.
+pub fn end_change() {
+  kept = @aside.take() else return
+  @work = kept.work
+  @history = kept.history
+  @notice = none
+}
+
 // Another tab has saved something, or the taught words have changed. If that changed this sheet,
 // the history is dropped too, since Undo would erase the other tab's work.
 pub fn catch_up() {
-  board = game.draft()
-  if game.sheet_name != @work.sheet_name or board.line != @line {
+  if game.sheet_name != @work.sheet_name {
     change_sheet()
+    return
+  }
+
+  saved = resumed()
+  board = saved.board
+  has_moved_tiles = @aside is some(aside) and aside.work.board.line != @line
+  if edit @aside is some(aside) {
+    if board.line == aside.work.board.line {
+      aside.work.board = board
+    } else {
+      aside.work = saved
+      aside.history.clear()
+    }
+  }
+
+  if has_moved_tiles {
+    if board.vocabulary != @vocabulary { reread_moved_tiles(board.vocabulary) }
+  } else if board.line != @line {
+    resume()
   } else if board != @work.board {
     @work.board = board
     @notice = none
   }
 }
 
+// Another tab can't see a change's tiles, so it may teach a word that they've no room for. They then
+// become a step that Undo brings back once the word is forgotten.
+fn reread_moved_tiles(vocabulary: Vocabulary) {
+  @notice = none
+  @work.board = Board.of(@line, @allowance, vocabulary) catch _ {
+    @history.record(@work)
+    @work = resumed()
+    @notice = :refused(:outgrown)
+    return
+  }
+}
+
+// A change is for one message, so it's dropped when a scene or another tab puts that away.
 fn change_sheet() {
+  @aside = none
+  resume()
+}
+
+fn resume() {
   @work = resumed()
   @history.clear()
   @notice = none
@@ -76,7 +133,7 @@ pub fn make(move: Move) {
 
   if board != @work.board { @history.record(@work) }
   @work = Work { ..@work, board, focus }
-  finish_change()
+  finish_move()
 }
 
 // A new tile goes just after the selected piece.
@@ -116,11 +173,11 @@ fn restore(step: Work) -> Bool {
   }
 
   @work = Work { ..step, board }
-  finish_change()
+  finish_move()
   true
 }
 
-fn finish_change() {
+fn finish_move() {
   @notice = none
-  game.keep(@work.board)
+  if not @is_changing { game.keep(@work.board) }
 }

@@ -30,21 +30,9 @@ pub live prizes = @story_puzzles.map(each => @saved.value.prize(each))
 // A player's message may be one of the story's too, and it has a sheet of its own even then.
 pub live sheet_name = "{if @scene is none { own_prefix } else { "story:" }}{@message.join(" ")}"
 
-// Whether the form for changing the open message is on show.
-pub var is_changing = false
-
-pub fn start_changing() { @is_changing = true }
-
 pub fn cancel_change() {
-  @is_changing = false
+  bench.end_change()
   Window.focus("change-message")
-}
-
-// The form is for one message, and a scene or another tab can put that away.
-task stop_changing_on_leaving {
-  restart on @sheet_name
-
-  @is_changing = false
 }
 
 // Opens a message of the player's own, and teaches Robin any of its words that she doesn't know.
@@ -52,7 +40,7 @@ task stop_changing_on_leaving {
 pub fn choose_own(words: [Text]) {
   (from, tiles) = (@own_puzzle, bench.line)
   opening = @saved.change(it => open_own(edit it, from, tiles, words))
-  @is_changing = false
+  bench.end_change()
   bench.catch_up()
   if opening is some(:saved_sheet) { bench.announce_saved_sheet() }
 }
@@ -82,7 +70,8 @@ pub fn choose(index: Int?) {
 }
 
 pub fn teach(word: Str) {
-  @saved.change(it => it.teach([word]))
+  moved: List<Piece> = if bench.is_changing { bench.line } else { [] }
+  @saved.change(it => it.teach([word], moved: moved))
   bench.catch_up()
 }
 

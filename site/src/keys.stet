@@ -37,7 +37,7 @@ var listener = shortcuts.Listener()
 
 pub fn press(event: KeyEvent) {
   // During a drag, Escape only gives that up.
-  if event.key == "Escape" and game.is_changing and hand.held is none { game.cancel_change() }
+  if event.key == "Escape" and bench.is_changing and hand.held is none { game.cancel_change() }
   if event.in_text_field { return }
 
   if event.key == "Escape" {

@@ -138,8 +138,8 @@ spec fn keeps_sheets(before: Progress, after: Progress) -> Bool {
   }
 }
 
-// Teaches all of the words, or none.
-pub fn Progress.teach(edit self, words: [Text]) {
+// Teaches all of the words, or none. The moved tiles are protected as a saved sheet's are.
+pub fn Progress.teach(edit self, words: [Text], moved: [Piece] = []) {
   claim if fails { identical(self, old self) }
   claim identical(self, Progress { ..old self, taught: @taught })
   claim keeps_sheets(old self, self)
@@ -179,6 +179,8 @@ pub fn Progress.teach(edit self, words: [Text]) {
       fail Obstacle.sheet(message)
     }
   }
+
+  _ = Board.of(moved, max_tiles, wider) catch _ { fail Obstacle.moved_tiles }
 
   proof still_fits(wider.taught, wider)
   @taught = wider.taught

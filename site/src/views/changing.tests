@@ -1,7 +1,9 @@
 // Changing the open message, on the Own words card.
 import random
 import test_tabs { BrowserTab, css }
-import ../playing { accept_offer, ask_for, change_to, laid, open_own_words, play, taught, text_of }
+import ../playing {
+  accept_offer, ask_for, change_to, forget, laid, open_own_words, play, taught, teach, text_of,
+}
 
 with test_tabs
 
@@ -313,4 +315,67 @@ test "whatever is moved with the form open, and however that ends, no saved shee
     } else {
       ""
     }
+}
+
+test "a change keeps its moves while another tab lays tiles, and Cancel erases none of those" {
+  (first, second) = (open_with("Be mine forever", "bee"), open_own_words())
+  first.click("Change message")
+  play(first, "J O")
+  expect laid(second) == ["bee"]
+  play(second, "M")
+  expect laid(first) == ["bee", "J", "O"]
+
+  if each(false, true) {
+    ask_for(first, "Be my wife")
+    expect laid(second) == ["bee", "J", "O"]
+    start_anew(first, "Be mine forever")
+  } else {
+    first.click("Cancel")
+  }
+
+  for tab in [first, second] { expect laid(tab) == ["bee", "M"] }
+  expect first.is_disabled("Undo")
+}
+
+const roomy = "Happy happy happy"
+
+test "no word is taught that would give a change's tiles too many readings" {
+  set_time_limit(120s)
+  tab = open_with(roomy, "A")
+  tab.click("Change message")
+  play(tab, "A ".repeat(13))
+  refusal = "The tiles that you've moved would then have too many readings."
+  expect teach(tab, "aa").starts_with(refusal)
+  ask_for(tab, "Be my happy happy aa")
+  expect tab.has_text(css(".problem"), refusal) and not tab.is_visible(accept_offer)
+
+  tab.click("Remove")
+  expect teach(tab, "aa") == "" and laid(tab).size == 13
+  for button in ["Cancel", "Undo", "Redo"] { tab.click(button) }
+  play(tab, "A")
+  expect text_of(tab, ".reading, .others b") == "“AA” | A A"
+}
+
+test "tiles that another tab's word outgrows come back by Undo once it's forgotten" {
+  set_time_limit(120s)
+  (first, second) = (open_with(roomy, "A"), open_own_words())
+  first.click("Change message")
+  play(first, "A ".repeat(13))
+  teach(second, "aa")
+  expect laid(first) == ["A"] and first.has_text(css(".refusal"), "Robin has learned since")
+  forget(second, "AA")
+  first.click("Undo")
+  expect laid(first).size == 14 and first.is_visible(field) and laid(second) == ["A"]
+}
+
+test "a word that would spoil the old sheet stays refused, and the notice says to cancel" {
+  set_time_limit(120s)
+  tab = open_with(roomy, "A ".repeat(14))
+  change_to(tab, "Be my happy happy aa")
+  tab.click("Remove")
+  expect tab.has_text(css(".problem"), "too many readings. Cancel and change that sheet")
+  for button in ["Cancel", "Remove"] { tab.click(button) }
+  change_to(tab, "Be my happy happy aa")
+  tab.click(accept_offer)
+  expect text_of(tab, ".message") == "BE MY HAPPY HAPPY AA" and laid(tab).size == 13
 }

@@ -32,7 +32,7 @@ pub view Help(on.close) {
       <li>"Whatever is on or over a thing has that thing under it, and beside goes both ways."</li>
       <li>"Robin shows every reading. If any of them is your message, you've said it."</li>
       <li>
-        "In Own words, Change message lets you edit your message and carry on with the same tiles, if it allows that many. The old message keeps its sheet, and a message that already has tiles opens with those."
+        "In Own words, Change message lets you edit your message and carry on with the same tiles, if it allows that many. Moves that you make meanwhile belong to the change, so the old message keeps its sheet as it was. A message that already has tiles opens with those."
       </li>
     </ul>
     <details>

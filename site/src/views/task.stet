@@ -42,23 +42,23 @@ pub view OwnWordsCard() {
       <TaughtWords/>
     </header>
     if game.own_puzzle is some(puzzle) {
-      if not game.is_changing {
+      if not bench.is_changing {
         <p class="setting">"It can be done, with not a tile to spare."</p>
       }
       <Challenge
         key={puzzle.text()}
         puzzle={puzzle}
         prize={prize_for(puzzle, bench.line)}
-        has_form={game.is_changing}
+        has_form={bench.is_changing}
       >
-        if game.is_changing {
+        if bench.is_changing {
           // A key that's meant for the message mustn't change the sheet, even from a button.
           <div class="change" on.keydown={if event.key != "Escape" { event.stop_propagation() }}>
             <MessageForm start={puzzle.text()}/>
           </div>
         } else {
           <div class="choices">
-            <button class="small" id="change-message" on.click={game.start_changing()}>
+            <button class="small" id="change-message" on.click={bench.start_change()}>
               "Change message"
             </button>
             <button class="small" on.click={game.close_own()}>"New message"</button>
@@ -96,12 +96,12 @@ view MessageForm(start: Str = "") {
       placeholder="be my one and only"
       maxlength="120"
       autocomplete="off"
-      autofocus={game.is_changing}
+      autofocus={bench.is_changing}
       value={edit @typed}
       on.input={@asked = none}
     />
     <button class="primary">"Make a puzzle"</button>
-    if game.is_changing {
+    if bench.is_changing {
       <button type="button" on.click={game.cancel_change()}>"Cancel"</button>
     }
   </form>
