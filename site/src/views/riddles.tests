@@ -123,3 +123,33 @@ test "the choice follows another tab's changes, and isn't offered with a message
   play(other, "bee")
   expect tab.count(css("select")) == 0 and code_in(tab) == codec.base64_url("bee:BE")
 }
+
+const damaged = "This link has lost some of its pieces."
+
+test "a link opens as it was sent, and is damaged with any number of characters missing" {
+  set_time_limit(120s)
+  (message, steps) = each(("WILL YOU MARRY ME", "W I L L ewe M A R R Y M E"), ("BEE", "bee"))
+  tab = open_own_words()
+  ask_for(tab, message)
+  play(tab, steps)
+  tab.click("Share")
+  code = code_in(tab)
+
+  friend = open_tab("/?riddle={code}", browser: "phone")
+  friend.click("Ask Robin")
+  expect text_of(friend, "dialog .reading") == "“{message}”"
+  for size in reverse 0..code.size {
+    friend.visit("/?riddle={code[..size]}")
+    expect friend.has_text(css("dialog"), damaged)
+  }
+}
+
+const already_sent = "/?riddle=VyBJIEwgTCBld2UgTSBBIFIgUiBZIE0gRTpXSUxMIFlPVSBNQVJSWSBNRQ"
+
+test "a link that was already sent still opens, and is damaged without its last two characters" {
+  tab = open_tab(already_sent)
+  tab.click("Ask Robin")
+  expect text_of(tab, "dialog .reading") == "“WILL YOU MARRY ME”"
+  tab.visit(already_sent[..already_sent.size - 2])
+  expect tab.has_text(css("dialog"), damaged)
+}
