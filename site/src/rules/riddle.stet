@@ -41,6 +41,9 @@ pub fn Riddle.new(line: [Piece], message: [Text], vocabulary: Vocabulary = built
 // This is "WORDS;arrangement:MESSAGE", in base64 so that the link doesn't give the answer away. Any
 // taught words come first, so that a link which is cut short can't open without them.
 pub fn Riddle.code(self) -> Text {
+  // Wherever it's cut short, it's called damaged.
+  claim every size in 0..result.size { decode(result[..size]) is none }
+
   taught = if @vocabulary.taught.is_empty() { "" } else { "{@vocabulary.taught.join(" ")};" }
   codec.base64_url("{taught}{notation.write(@line)}:{@message.join(" ")}")
 }

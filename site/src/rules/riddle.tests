@@ -43,12 +43,9 @@ test "a link whose words break a rule or a limit is damaged" {
   }
 }
 
-test "a link that's cut short is damaged, or else has the same readings" {
+test "a link that's cut short is damaged" {
   sent = Riddle(line("J O (T in A)"), ["JO", "TINA"], Vocabulary.of(["JO", "TINA"]))
-  for size in 0..sent.code().size {
-    opened = decode(sent.code()[..size]) else continue
-    expect opened.line == sent.line and opened.vocabulary == sent.vocabulary
-  }
+  for size in 0..sent.code().size { expect decode(sent.code()[..size]) is none }
 }
 
 test "a friend is told just what the sender was, and is sent no other word" (
