@@ -30,7 +30,7 @@ Progress is saved in the browser. Tabs can be on different messages of the story
 11. A typed message's unknown words are all shown, with an offer to teach them and make the puzzle in one step. If it would still be refused, the notice says why, and nothing is taught.
 12. In Own words, a taught word counts just as a built-in one does, in readings, limits, hints and hearts. The story uses only built-in words.
 13. Teaching or forgetting never loses an arrangement, lets a sheet break a limit, or changes anything in the story. Teaching is refused if it would take any saved Own words sheet past 500 readings, or get the open message refused, and the notice says which. A word of the open message can't be forgotten. Forgetting another keeps every sheet, for when its message is typed and taught again. Undo and Redo never bring back an arrangement that now breaks a limit.
-14. A riddle has the same readings and answers, in the same order, for whoever opens it as for its sender. Its link carries the taught words that are in at least one reading, and no others. None is shown until the friend asks Robin, and opening a link teaches nothing. A link whose words break the rules or limits is treated as damaged. With no message typed, the sender chooses which reading is said first.
+14. A riddle has the same readings and answers, in the same order, for whoever opens it as for its sender. Its link carries the taught words that are in at least one reading, and no others. None is shown until the friend asks Robin, and opening a link teaches nothing. A link whose words break the rules or limits is treated as damaged, and so is one whose code is cut short anywhere. With no message typed, the sender chooses which reading is said first.
 15. Robin goes by phrases, and not grammar. She says a happy yes to any reading that contains MARRY ME, BE MINE, or BE MY followed by WIFE, HUSBAND, GIRLFRIEND, BOYFRIEND or VALENTINE, unless it has a no, an insult, a hunter or an answer of its own. A taught word ending in N'T is a no, except in WON'T YOU, and other taught words are plain to her. I CAN'T LIVE WITHOUT YOU and I LOVE NOBODY BUT YOU delight her.
 16. At 390 by 800, the message stays in sight with the sheet and the tray. At 320 wide, the Own words form stays on its card.
 17. In Own words, Change message shows the form, filled in with the open message. What's typed is treated as a new message is. The puzzle opens with the tiles that were on the sheet, in the same order and groups, and Undo starts afresh. If the new message already has tiles on a sheet of its own, that sheet opens instead, and a notice says so.

@@ -38,21 +38,32 @@ pub fn Riddle.new(line: [Piece], message: [Text], vocabulary: Vocabulary = built
   }
 }
 
-// This is "WORDS;arrangement:MESSAGE", in base64 so that the link doesn't give the answer away. Any
-// taught words come first, so that a link which is cut short can't open without them.
+// The body is "WORDS;arrangement:MESSAGE", in base64 so that the link doesn't give the answer away.
+// Its size goes before it, where a cut can't take it.
 pub fn Riddle.code(self) -> Text {
   // Wherever it's cut short, it's called damaged.
   claim every size in 0..result.size { decode(result[..size]) is none }
 
   taught = if @vocabulary.taught.is_empty() { "" } else { "{@vocabulary.taught.join(" ")};" }
-  codec.base64_url("{taught}{notation.write(@line)}:{@message.join(" ")}")
+  body = codec.base64_url("{taught}{notation.write(@line)}:{@message.join(" ")}")
+  "{body.size}.{body}"
+}
+
+// This is none if the body isn't as long as the code says. Older links have only the body, which
+// never begins with a digit.
+fn body_of(code: Str) -> Str? {
+  if not (try code.bytes.first()).is_digit() { return code }
+
+  (size, some(body)) = code.cut('.') else return none
+  if size.to_int() == body.size { body } else { none }
 }
 
 pub fn decode(code: Str) -> Riddle? {
   // Whatever the link says, its readings are few enough to be shown.
   claim if result is some(riddle) { may_lay(riddle.line, 16, riddle.vocabulary) }
+  claim if body_of(code) is none { result is none }
 
-  bytes = try codec.from_base64_exact(code, codec.base64_url_safe)
+  bytes = try codec.from_base64_exact(try body_of(code), codec.base64_url_safe)
   (front, message) = (try bytes.utf8()).cut(':')
   (taught, arrangement) = if front.cut(';') is (words, some(rest)) {
     (words, rest)

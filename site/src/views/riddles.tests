@@ -30,7 +30,7 @@ test "a link doesn't carry a typed message that its tiles don't say" {
   ask_for(tab, "I love your sister")
   play(tab, "H I")
   tab.click("Share")
-  expect tab.value("Link").cut('=').1 == codec.base64_url("H I:")
+  expect carried_by(tab) == "H I:"
 }
 
 test "a link can't make Robin say what its tiles don't" {
@@ -54,6 +54,13 @@ test "there's no link for gibberish, and a broken link is explained" {
 
 fn code_in(tab: BrowserTab) -> Text { tab.value("Link").cut('=').1 else "" }
 
+// All that the link holds, apart from its size.
+fn carried_by(tab: BrowserTab) -> Text {
+  (size, some(body)) = code_in(tab).cut('.') else panic("the link has no size")
+  expect size == "{body.size}"
+  (codec.from_base64_exact(body, codec.base64_url_safe) else []).utf8_lossy()
+}
+
 test "a link carries just the taught words that it says, and teaches the friend nothing" {
   set_time_limit(120s)
   tab = open_own_words()
@@ -62,7 +69,7 @@ test "a link carries just the taught words that it says, and teaches the friend 
   play(tab, "bee M E in S I M E on")
   expect text_of(tab, "#tiles-left") == "0 of 7 tiles left"
   tab.click("Share")
-  expect code_in(tab) == codec.base64_url("SIMONE;bee (M in E) S I (M on E):BE MINE SIMONE")
+  expect carried_by(tab) == "SIMONE;bee (M in E) S I (M on E):BE MINE SIMONE"
 
   friend = open_tab("/", browser: "phone")
   friend.click("Own words")
@@ -94,7 +101,7 @@ test "a link from the story carries no taught word" {
   tab.click("Message 1")
   play(tab, "T A in")
   tab.click("Share")
-  expect code_in(tab) == codec.base64_url("(T in A):")
+  expect carried_by(tab) == "(T in A):"
 }
 
 test "with no message, the sender chooses which reading is said first" {
@@ -117,11 +124,11 @@ test "the choice follows another tab's changes, and isn't offered with a message
   tab.click("Share")
   tab.type(css("select"), "BE")
   play(other, "M E")
-  expect tab.value(css("select")) == "BEE ME" and code_in(tab) == codec.base64_url("bee M E:")
+  expect tab.value(css("select")) == "BEE ME" and carried_by(tab) == "bee M E:"
 
   ask_for(other, "be")
   play(other, "bee")
-  expect tab.count(css("select")) == 0 and code_in(tab) == codec.base64_url("bee:BE")
+  expect tab.count(css("select")) == 0 and carried_by(tab) == "bee:BE"
 }
 
 const damaged = "This link has lost some of its pieces."
