@@ -1,11 +1,12 @@
 // An arrangement that's sent to a friend in a link.
 import codec
-import ./board { max_tiles, may_lay }
+import ./board { Board, max_tiles, may_lay }
 import ./notation
 import ./pieces { Piece }
-import ./progress { load_board }
+import ./progress { load_board, puzzle_for }
 import ./puzzle { words_of }
 import ./reading { Words, is_reading, readings }
+import ./story { scenes }
 import ./vocabulary { Vocabulary, built_in }
 
 // The message is what the sender meant. It only decides which of the readings is said first.
@@ -79,6 +80,23 @@ pub fn decode(code: Str) -> Riddle? {
   board = try load_board(arrangement, max_tiles, vocabulary)
   if board.line.is_empty() { return none }
 
-  riddle = Riddle(board.line, words_of(try message), vocabulary)
+  meant = try message
+  riddle = Riddle(board.line, words_of(meant), vocabulary)
+  if riddle.message.join(" ") != meant and not could_be_unsaid(meant, board) { return none }
+
   if riddle.vocabulary.taught == vocabulary.taught { Riddle { ..riddle, vocabulary } } else { none }
+}
+
+// The form's limit when the first links were made.
+const max_unsaid_size = 120
+
+// A message that the tiles don't say has been cut short, unless it's from one of the first links.
+// Those had no taught words, and carried whichever puzzle was open.
+fn could_be_unsaid(message: Str, board: Board) -> Bool {
+  if not board.vocabulary.taught.is_empty() or message.size > max_unsaid_size { return false }
+
+  spare = scenes.first_where(scene => scene.message == message)?.spare else 0
+  puzzle_for(message, built_in) is some(puzzle)
+    and puzzle.text() == message
+    and board.tiles_used() <= puzzle.allowance + spare
 }

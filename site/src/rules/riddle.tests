@@ -12,6 +12,43 @@ test "an old link that holds more than its tiles say still opens" {
   expect decode(codec.base64_url("H I:I LOVE YOUR SISTER")) == Riddle(line("H I"), [])
 }
 
+test "one of the first links opens with any tiles that its puzzle allowed, and no more" {
+  for scene in scenes {
+    tiles = "Q ".repeat(scene.puzzle().allowance)
+    expect decode(codec.base64_url("{tiles}:{scene.message}")) == Riddle(line(tiles), [])
+    expect decode(codec.base64_url("{tiles}Q:{scene.message}")) is none
+  }
+}
+
+// Each link's tiles and message, and what a cut can leave of the message and still be a whole link.
+const old_links: List<(Text, Text, List<Text>)> = [
+  ("W I L L ewe M A R R Y M E", "WILL YOU MARRY ME", [""]),
+  ("I heart ewe", "I LOVE YOU", [""]),
+  ("JO TINA;J O (T in A)", "JO TINA", [""]),
+  ("JO;J O A", "JO A", [""]),
+  ("bee", "BEE", ["", "BE"]),
+  ("(S on ear)", "SO NEAR", ["", "SO"]),
+  ("H I", "I LOVE YOU", ["", "I LOVE"]),
+  ("H I", "", []),
+]
+
+test "an old link that's cut short is damaged, unless Share could have made what's left" {
+  for (tiles, message, whole) in old_links {
+    code = codec.base64_url("{tiles}:{message}")
+    expect decode(code) is not none
+    for size in 0..code.size {
+      expect (decode(code[..size]) is not none)
+        == whole.any(left => code[..size] == codec.base64_url("{tiles}:{left}"))
+    }
+
+    // Where a cut falls between two letters depends on the length of what's before them.
+    for size in 0..message.size {
+      left = message[..size]
+      expect (decode(codec.base64_url("{tiles}:{left}")) is not none) == whole.has(left)
+    }
+  }
+}
+
 test "a code is refused if it's damaged, or no board could hold it" {
   for code in ["", "?", "_w"] { expect decode(code) is none }
   for text in [":", "(W in G)", "(W in:", "{"A ".repeat(17)}:", "{"bee ".repeat(9)}:"] {
