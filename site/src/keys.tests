@@ -1,5 +1,5 @@
 import test_tabs { BrowserTab, css }
-import ./playing { laid, open_own_words, play, text_of }
+import ./playing { ask_for, laid, open_own_words, play, text_of }
 
 with test_tabs
 
@@ -40,4 +40,49 @@ test "a key that changes the line during a drag ends the drag" {
   expect not tab.is_visible(css(".held"))
   tab.pointer_up()
   expect laid(tab) == ["A", "B"]
+}
+
+fn type_out(tab: BrowserTab, text: Str) {
+  for char in text.chars {
+    tab.press(if char == ' ' { "space" } else { "{char}" })
+  }
+}
+
+test "the spaces in a message don't lay the tile that was clicked" {
+  tab = open_own_words()
+  ask_for(tab, "Will you marry me")
+  type_out(tab, "will")
+  play(tab, "ewe")
+  type_out(tab, " marry me")
+  expect laid(tab).join(" ") == "W I L L ewe M A R R Y M E"
+  expect text_of(tab, ".verdict") == "Said with 12 tiles. That's a golden heart!"
+}
+
+test "a space opens neither Show me nor Help" {
+  tab = open_own_words()
+  for button in ["Message 5", "Hint"] { tab.click(button) }
+  type_out(tab, "sit ")
+  expect laid(tab) == ["S", "I", "T"] and tab.count(css("dialog")) == 0
+
+  for button in ["Help", "Close"] { tab.click(button) }
+  type_out(tab, "be ")
+  expect tab.count(css("dialog")) == 0
+}
+
+fn tab_to(tab: BrowserTab, target: Str) {
+  for _ in 0..100 {
+    tab.press("tab")
+    if tab.is_focused(target) { return }
+  }
+
+  panic("Tab doesn't reach {target}")
+}
+
+test "Space presses a button that Tab has reached, until a tile is typed" {
+  tab = open_own_words()
+  tab_to(tab, "Add B")
+  press_all(tab, "space space enter")
+  expect laid(tab) == ["B", "B", "B"]
+  type_out(tab, "a ")
+  expect laid(tab) == ["B", "B", "B", "A"]
 }
