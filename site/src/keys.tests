@@ -86,3 +86,56 @@ test "Space presses a button that Tab has reached, until a tile is typed" {
   type_out(tab, "a ")
   expect laid(tab) == ["B", "B", "B", "A"]
 }
+
+// The names of the buttons that Tab goes round, in the page or in the dialog that's open.
+fn buttons_in_reach(tab: BrowserTab) -> List<Text> {
+  focused = css("button:focus, summary:focus")
+  var names = List<Text>()
+  for _ in 0..100 {
+    tab.press("tab")
+    if tab.count(focused) == 0 { continue }
+    if names.has(tab.name_of(focused)) { break }
+
+    names.push(tab.name_of(focused))
+  }
+
+  names
+}
+
+type Interruption = click | tap | letter
+
+test "after a click, a tap or a letter, Space presses no button anywhere until the next Tab" {
+  set_time_limit(180s)
+  (opener, last_button) = each(
+    ("Change message", "Cancel"),
+    ("Help", "Close"),
+    ("Share", "Close"),
+    ("Taught words", "Close"),
+    ("Look closer", "Close"),
+  )
+  tab = open_own_words()
+  ask_for(tab, "Be mine forever")
+  play(tab, "bee M E")
+  tab.click(opener)
+  buttons = buttons_in_reach(tab)
+  title = css(if last_button == "Close" { "dialog h2" } else { "h1" })
+
+  for interruption in Interruption.all {
+    tab.press("tab")
+    match interruption {
+      :click => tab.click(title)
+      :tap => tab.tap(title)
+      :letter => tab.press_in(last_button, "q")
+    }
+
+    before = tab.screen()
+    for button in buttons {
+      tab.press_in(button, "space")
+      expect tab.screen() == before
+    }
+  }
+
+  tab_to(tab, last_button)
+  tab.press("space")
+  expect not tab.is_visible(last_button)
+}
