@@ -17,6 +17,7 @@ import ./views/tray { Tray }
 view Page() {
   <div
     class="page light"
+    on.mount={keys.guard_space()}
     on.keydown={keys.press(event)}
     on.touchmove={if hand.held is not none { event.prevent_default() }}
   >

@@ -1,4 +1,6 @@
 // Playing by the keyboard. A letter lays its tile, and the other keys are listed here.
+import browser
+import page
 import widgets/shortcuts { Command }
 import ./bench
 import ./game
@@ -61,5 +63,29 @@ fn run(action: Action) {
     :shift_right => bench.shift_right()
     :undo => bench.step_back()
     :redo => bench.step_forward()
+  }
+}
+
+// Whether Tab has been used since the last click, tap or letter. If it hasn't, a button has the
+// focus only by chance, and a space is just the gap between two words.
+var is_tabbing = false
+
+// This listens at the window, since dialogs and the form keep their keys from the page.
+pub fn guard_space() {
+  window.on_pointerdown(_ => @is_tabbing = false, capture: true)
+  window.on_keydown(event => {
+    is_plain = not (event.in_text_field or event.ctrl_key or event.meta_key or event.alt_key)
+    if event.key == "Tab" { @is_tabbing = true }
+    if is_plain and tiles.labeled(event.key.upper_ascii()) is not none { @is_tabbing = false }
+    stop_stray_space(event)
+  }, capture: true)
+
+  // Some browsers press the button as the key comes up, whatever became of its going down.
+  window.on_keyup(event => stop_stray_space(event), capture: true)
+}
+
+fn stop_stray_space(event: KeyboardEvent) {
+  if event.key == " " and not @is_tabbing and page.exists("button:focus, summary:focus") {
+    event.prevent_default()
   }
 }
