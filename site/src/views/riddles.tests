@@ -1,5 +1,5 @@
 import codec
-import test_tabs { BrowserTab, css, open_tab }
+import test_tabs { BrowserTab, css, open_blank_tab, open_tab }
 import ../playing { ask_for, laid, open_own_words, play, taught, teach, text_of }
 import ../rules/helpers { happy_yes }
 
@@ -159,4 +159,37 @@ test "a link that was already sent still opens, and is damaged without its last 
   expect text_of(tab, "dialog .reading") == "“WILL YOU MARRY ME”"
   tab.visit(already_sent[..already_sent.size - 2])
   expect tab.has_text(css("dialog"), damaged)
+}
+
+fn open_phone(address: Str) -> BrowserTab {
+  tab = open_blank_tab()
+  tab.add_touch_screen()
+  tab.resize(390, 800)
+  tab.visit(address)
+  tab
+}
+
+// The point is measured from the dialog's top left corner.
+fn tap_outside(tab: BrowserTab, x: F64 = 100.0, y: F64 = -10.0) {
+  tab.finger_down(css("dialog"), x, y)
+  tab.finger_up()
+}
+
+fn is_unread(tab: BrowserTab) -> Bool {
+  tab.is_visible("Ask Robin") and tab.count(css("dialog .reading")) == 0
+}
+
+test "a riddle outlasts Space and a tap outside it, and Back brings it back unread" {
+  tab = open_phone(already_sent)
+  tab.press("space")
+  expect is_unread(tab)
+  tap_outside(tab)
+  expect is_unread(tab)
+
+  for button in ["Ask Robin", "Play the game"] { tab.tap(button) }
+  expect tab.count(css("dialog")) == 0
+  tab.back()
+  expect is_unread(tab)
+  tab.tap("Ask Robin")
+  expect text_of(tab, "dialog .reading") == "“WILL YOU MARRY ME”"
 }
