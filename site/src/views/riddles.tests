@@ -193,3 +193,57 @@ test "a riddle outlasts Space and a tap outside it, and Back brings it back unre
   tab.tap("Ask Robin")
   expect text_of(tab, "dialog .reading") == "“WILL YOU MARRY ME”"
 }
+
+test "only Close, Escape or Play the game puts a riddle away, and it's then one step Back" {
+  set_time_limit(120s)
+  way_out = each("Close", "escape", "Play the game")
+  tab = open_phone("/?earlier")
+  tab.visit(already_sent)
+  for _ in 0..2 {
+    for key in ["space", "a", "backspace", "1", "left", "ctrl+z"] { tab.press(key) }
+    height = tab.bounding_box(css("dialog")).height
+    for (x, y) in [(100.0, -10.0), (100.0, height + 10.0), (-4.0, 50.0), (2.0, 50.0)] {
+      tap_outside(tab, x: x, y: y)
+    }
+
+    // Nor does leaving a dialog that's inside it.
+    tab.tap(css("dialog .look button"))
+    tab.press("escape")
+    tab.tap(css("dialog .look button"))
+    tab.finger_down(css("dialog dialog"), 100.0, -10.0)
+    tab.finger_up()
+    expect is_unread(tab) and tab.count(css("dialog")) == 1 and tab.address() == already_sent
+
+    tab.tap("Ask Robin")
+    tap_outside(tab)
+    expect text_of(tab, "dialog .reading") == "“WILL YOU MARRY ME”"
+    if way_out == "escape" { tab.press(way_out) } else { tab.tap(way_out) }
+    expect tab.count(css("dialog")) == 0 and laid(tab).is_empty()
+    tab.back()
+    expect is_unread(tab)
+  }
+
+  // Keys alone make one step each time, too.
+  for _ in 0..3 {
+    tab.press("escape")
+    expect tab.count(css("dialog")) == 0
+    tab.back()
+    expect is_unread(tab)
+  }
+
+  tab.back()
+  expect tab.address() == "/?earlier"
+}
+
+test "the other dialogs close on a tap outside" {
+  tab = open_phone("/?riddle=oops")
+  tap_outside(tab)
+  expect tab.count(css("dialog")) == 0
+  for button in ["Own words", "Add A"] { tab.tap(button) }
+  for button in ["Help", "Share", "Taught words", "Look closer"] {
+    tab.tap(button)
+    expect tab.count(css("dialog")) == 1
+    tap_outside(tab)
+    expect tab.count(css("dialog")) == 0
+  }
+}
