@@ -37,6 +37,7 @@ Progress is saved in the browser. Tabs can be on different messages of the story
 18. Changing a message never loses an arrangement, the old message's or the new one's. Moves that are made while the form is open belong to the change, and go to the new message unless it has tiles of its own. The old message keeps what it had when Change message was chosen, for when it's typed again.
 19. A change that's refused or cancelled changes nothing, and teaches nothing. When it's refused, a notice says why, and the form stays open. Cancel, Escape or making the same message again goes back to the old message, with the sheet and the Undo that it had then. A reload, or going to the story, also drops the change.
 20. Space presses a button only if Tab has been used since the page opened, and since the last click, tap or typed tile. So the spaces in a message never lay a tile or press a button. A letter that's typed in a dialog, or on the form's buttons, counts as a typed tile for this. Enter, text fields and the choice in Share need no Tab.
+21. Only Close, Escape or Play the game puts a received riddle away. The browser's Back then brings it back, unread, and Back once more leaves as usual. The other dialogs close on a tap outside too, and the notice of a damaged link is one of those.
 
 The brief left these open, and this is how they were decided:
 

@@ -11,7 +11,7 @@ import ../rules/riddle { Riddle }
 import ../rules/speech { speech }
 import ./bubble { Bubble }
 import ./closer { LookCloser }
-import ./panel { Panel }
+import ./panel { FirmPanel, Panel }
 
 pub view SendRiddle(on.close) {
   var chosen = ""
@@ -67,15 +67,21 @@ view Link(code: Str) {
 // This draws nothing unless the page's address has a riddle in it.
 pub view ReceivedRiddle() {
   code = router.query("riddle") else return
+  title = "Someone is too shy to say it"
 
-  <Panel title="Someone is too shy to say it" on.close={router.replace("?")}>
-    if riddle.decode(code) is some(received) {
+  if riddle.decode(code) is some(received) {
+    <FirmPanel title={title} on.close={put_away()}>
       <Reveal key={code} received={received}/>
-    } else {
+    </FirmPanel>
+  } else {
+    <Panel title={title} on.close={router.replace("?")}>
       <p>"This link has lost some of its pieces. Ask whoever sent it to try again."</p>
-    }
-  </Panel>
+    </Panel>
+  }
 }
+
+// The riddle stays in the history, for Back to bring it back.
+fn put_away() { router.step("?") }
 
 view Reveal(received: Riddle) {
   var is_read = false
@@ -90,7 +96,7 @@ view Reveal(received: Riddle) {
       <Robin mood={said.mood()}/>
     </div>
   }
-  <button class="primary" on.click={if @is_read { router.replace("?") } else { @is_read = true }}>
+  <button class="primary" on.click={if @is_read { put_away() } else { @is_read = true }}>
     if @is_read { "Play the game" } else { "Ask Robin" }
   </button>
 }

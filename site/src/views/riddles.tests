@@ -1,5 +1,5 @@
 import codec
-import test_tabs { BrowserTab, css, open_blank_tab, open_tab }
+import test_tabs { BrowserTab, css, open_blank_tab, open_tab, role }
 import ../playing { ask_for, laid, open_own_words, play, taught, teach, text_of }
 import ../rules/helpers { happy_yes }
 
@@ -233,6 +233,24 @@ test "only Close, Escape or Play the game puts a riddle away, and it's then one 
 
   tab.back()
   expect tab.address() == "/?earlier"
+}
+
+test "Escape puts a riddle away wherever Tab or a click has left the focus" {
+  set_time_limit(120s)
+  tab = open_phone(already_sent)
+  for tabs in 0..5 {
+    for _ in 0..tabs { tab.press("tab") }
+    if tabs == 0 {
+      tab.point_at(css("dialog"), 100.0, -10.0)
+      tab.pointer_down()
+      tab.pointer_up()
+    }
+
+    expect is_unread(tab) and tab.count(role(:dialog)) == 1
+    tab.press("escape")
+    expect tab.count(css("dialog")) == 0
+    tab.back()
+  }
 }
 
 test "the other dialogs close on a tap outside" {
