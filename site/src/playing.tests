@@ -8,6 +8,14 @@ pub fn open_own_words() -> BrowserTab {
   tab
 }
 
+pub fn open_phone(address: Str) -> BrowserTab {
+  tab = open_blank_tab()
+  tab.add_touch_screen()
+  tab.resize(390, 800)
+  tab.visit(address)
+  tab
+}
+
 pub fn ask_for(tab: BrowserTab, message: Str) {
   tab.type("A message of your own", message)
   tab.click("Make a puzzle")
@@ -22,10 +30,11 @@ pub const accept_offer = "Teach her and make the puzzle"
 
 // Presses a button for each word: a position's, or else a tile's, as in "W G in".
 pub fn play(tab: BrowserTab, steps: Str) {
-  for step in steps.words() {
-    is_position = step is "in" | "on" | "over" | "under" | "beside"
-    tab.click(if is_position { step } else { "Add {step}" })
-  }
+  for step in steps.words() { tab.click(button_for(step)) }
+}
+
+pub fn button_for(step: Str) -> Text {
+  if step is "in" | "on" | "over" | "under" | "beside" { step } else { "Add {step}" }
 }
 
 // The pieces on the sheet, from left to right.

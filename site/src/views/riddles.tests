@@ -1,6 +1,6 @@
 import codec
-import test_tabs { BrowserTab, css, open_blank_tab, open_tab, role }
-import ../playing { ask_for, laid, open_own_words, play, taught, teach, text_of }
+import test_tabs { BrowserTab, css, open_tab, role }
+import ../playing { ask_for, laid, open_own_words, open_phone, play, taught, teach, text_of }
 import ../rules/helpers { happy_yes }
 
 with test_tabs
@@ -159,14 +159,6 @@ test "a link that was already sent still opens, and is damaged without its last 
   expect text_of(tab, "dialog .reading") == "“WILL YOU MARRY ME”"
   tab.visit(already_sent[..already_sent.size - 2])
   expect tab.has_text(css("dialog"), damaged)
-}
-
-fn open_phone(address: Str) -> BrowserTab {
-  tab = open_blank_tab()
-  tab.add_touch_screen()
-  tab.resize(390, 800)
-  tab.visit(address)
-  tab
 }
 
 // The point is measured from the dialog's top left corner.
