@@ -39,3 +39,45 @@ test "the last message is won by tapping where each button was at the start" {
   expect laid(tab).join(", ") == "M, A, R, R, Y, M, E under star, S in S, P, ring"
   expect text_of(tab, ".verdict") == "Said with 12 tiles. That's a golden heart!"
 }
+
+// These wrap the line, bring a notice, build a stack that's taller than the window, and take it all
+// away again.
+const growing_and_shrinking =
+  "M A R R Y M E S under S S in P R A A A {"over ".repeat(11)} Ungroup Undo Redo Remove Clear"
+
+test "no tap on a tile or a tool moves them, or takes the message out of sight" {
+  set_time_limit(180s)
+  (width, height, distance) = each(
+    (390, 800, 1000.0),
+    (390, 800, 60.0),
+    (390, 800, 0.0),
+    (320, 640, 1000.0),
+    (768, 900, 1000.0),
+    (1280, 800, 0.0),
+  )
+  tab = open_phone("/")
+  tab.resize(width, height)
+  tab.tap("Message 12")
+  scroll_by(tab, distance)
+  for step in growing_and_shrinking.words() {
+    spot =
+      tab.bounding_box(if step.size > 1 and step[0] is 'A'..='Z' { step } else { button_for(step) })
+
+    // At the top of the page, the tray is below the window.
+    if spot.y + spot.height / 2.0 > F64(height) and step.size == 1 {
+      tab.press(step.lower_ascii())
+      continue
+    }
+
+    before = tab.bounding_boxes(css(".position, .stock:first-child"))
+    tap_at(tab, spot)
+    wait(500ms)
+    for at, box in tab.bounding_boxes(css(".position, .stock:first-child")) {
+      expect (box.y - before[at].y).abs() <= 5.0 and (box.x - before[at].x).abs() <= 5.0
+    }
+
+    expect is_message_in_sight(tab, height)
+  }
+
+  expect laid(tab).is_empty()
+}
