@@ -38,6 +38,7 @@ Progress is saved in the browser. Tabs can be on different messages of the story
 19. A change that's refused or cancelled changes nothing, and teaches nothing. When it's refused, a notice says why, and the form stays open. Cancel, Escape or making the same message again goes back to the old message, with the sheet and the Undo that it had then. A reload, or going to the story, also drops the change.
 20. Space presses a button only if Tab has been used since the page opened, and since the last click, tap or typed tile. So the spaces in a message never lay a tile or press a button. A letter that's typed in a dialog, or on the form's buttons, counts as a typed tile for this. Enter, text fields and the choice in Share need no Tab.
 21. Only Close, Escape or Play the game puts a received riddle away. The browser's Back then brings it back, unread, and Back once more leaves as usual. The other dialogs close on a tap outside too, and the notice of a damaged link is one of those.
+22. A tap or a click on a tile, a position or another tool leaves them all where they were on the screen, within 5 pixels, with the message still in sight. The page scrolls as the sheet grows or shrinks, and at its top, the scene keeps its height instead. So Robin, and the top of a tall sheet, can go out of sight. The message stays at the top of the window, unless the tools have been scrolled up so far that there's no room above them. Typing and dragging don't hold the tray.
 
 The brief left these open, and this is how they were decided:
 
@@ -94,7 +95,7 @@ A sheet that's kept can still be out of reach, since it's opened by typing its m
 
 ## The code
 
-In site/src, rules/ has plain types and functions, art/ has the SVG, and views/ has the parts of the page. The state is in game.stet (the open message, and what's saved), bench.stet (the arrangement, its history, and what's put aside during a change of message) and hand.stet (a drag).
+In site/src, rules/ has plain types and functions, art/ has the SVG, and views/ has the parts of the page. The state is in game.stet (the open message, and what's saved), bench.stet (the arrangement, its history, and what's put aside during a change of message) and hand.stet (a drag). keys.stet has the keyboard, and steady.stet holds the tray in place.
 
 It uses Stet's look, icons, dialog, shortcuts, undo, zoomable and the drag helper from extra/sortable. It leaves these parts:
 

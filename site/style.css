@@ -11,6 +11,7 @@
   --unit: 56px;
   --line-height: clamp(130px, 100dvh - 634px, 260px);
   --gutter: max(1rem, 50vw - 620px);
+  scroll-padding-top: 3.5rem;
 }
 
 .page { display: flex; flex-direction: column; min-height: 100dvh; background: #f8edda; color: var(--ink) }
@@ -47,7 +48,7 @@
 }
 
 @media (width < 640px) {
-  :root { --gutter: 0.6rem; --line-height: 104px; scroll-padding-top: 3.5rem }
+  :root { --gutter: 0.6rem; --line-height: 104px }
   .stage { padding-block: 0.6rem }
   .perch { grid-template: minmax(190px, auto) / minmax(0, 1fr) 96px }
   .workbench { gap: 0.25rem; padding-block: 0.3rem }

@@ -5,6 +5,7 @@ import ./game
 import ./hand
 import ./keys
 import ./rules/speech { speech }
+import ./steady
 import ./views/bubble { Bubble }
 import ./views/drag { DragLayer }
 import ./views/line { Sheet }
@@ -24,7 +25,7 @@ view Page() {
     <Masthead/>
     <main>
       <Stage/>
-      <div class="workbench">
+      <div class="workbench" on.click={steady.hold_workbench()}>
         <Tools/>
         <Tray/>
       </div>
@@ -37,7 +38,7 @@ view Page() {
 view Stage() {
   live said = speech(bench.line, game.message, bench.vocabulary)
 
-  <div class="stage">
+  <div class="stage" style.min-height="{steady.least_stage_height}px">
     <Scenery hour={game.scene?.hour else :morning}/>
     if game.scene is some(scene) and game.scene_index is some(index) {
       <SceneCard key={index} scene={scene} index={index}/>

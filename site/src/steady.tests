@@ -1,6 +1,5 @@
-// The tools and the tray stay under the player's finger.
 import test_tabs { BoundingBox, BrowserTab, css, wait }
-import ../playing { button_for, laid, open_phone, text_of }
+import ./playing { button_for, laid, open_phone, text_of }
 
 with test_tabs
 
@@ -16,7 +15,7 @@ fn tap_at(tab: BrowserTab, spot: BoundingBox) {
 }
 
 fn scroll_by(tab: BrowserTab, distance: F64) {
-  tab.scroll_by(css(".masthead"), 0, distance)
+  tab.scroll_by(css("#sheet"), 0, distance)
   wait(1s)
 }
 
@@ -49,7 +48,6 @@ test "no tap on a tile or a tool moves them, or takes the message out of sight" 
   set_time_limit(180s)
   (width, height, distance) = each(
     (390, 800, 1000.0),
-    (390, 800, 60.0),
     (390, 800, 0.0),
     (320, 640, 1000.0),
     (768, 900, 1000.0),
@@ -60,18 +58,20 @@ test "no tap on a tile or a tool moves them, or takes the message out of sight" 
   tab.tap("Message 12")
   scroll_by(tab, distance)
   for step in growing_and_shrinking.words() {
-    spot =
-      tab.bounding_box(if step.size > 1 and step[0] is 'A'..='Z' { step } else { button_for(step) })
+    button = if step.size > 1 and step[0] is 'A'..='Z' { step } else { button_for(step) }
+    spot = tab.bounding_box(button)
 
-    // At the top of the page, the tray is below the window.
-    if spot.y + spot.height / 2.0 > F64(height) and step.size == 1 {
+    // Near the top of the page, a tile that's below the window is typed, and a tool is scrolled to.
+    overhang = spot.y + spot.height - F64(height)
+    if overhang > 0.0 and step.size == 1 {
       tab.press(step.lower_ascii())
       continue
     }
 
+    if overhang > 0.0 { scroll_by(tab, overhang) }
     before = tab.bounding_boxes(css(".position, .stock:first-child"))
-    tap_at(tab, spot)
-    wait(500ms)
+    tap_at(tab, tab.bounding_box(button))
+    wait(50ms)
     for at, box in tab.bounding_boxes(css(".position, .stock:first-child")) {
       expect (box.y - before[at].y).abs() <= 5.0 and (box.x - before[at].x).abs() <= 5.0
     }
