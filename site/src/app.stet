@@ -25,7 +25,7 @@ view Page() {
     <Masthead/>
     <main>
       <Stage/>
-      <div class="workbench" on.click={steady.hold_workbench()}>
+      <div class="workbench" role="presentation" on.click={steady.hold_workbench()}>
         <Tools/>
         <Tray/>
       </div>

@@ -98,8 +98,8 @@ pub fn catch_up() {
   }
 }
 
-// Another tab can't see a change's tiles, so it may teach a word that they've no room for. They then
-// become a step that Undo brings back once the word is forgotten.
+// Another tab can't see a change's tiles, so it may teach a word that they've no room for. They
+// then become a step that Undo brings back once the word is forgotten.
 fn reread_moved_tiles(vocabulary: Vocabulary) {
   @notice = none
   @work.board = Board.of(@line, @allowance, vocabulary) catch _ {

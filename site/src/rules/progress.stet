@@ -147,6 +147,13 @@ pub fn Progress.teach(edit self, words: [Text], moved: [Piece] = []) {
     @vocabulary().taught == (old self).vocabulary().taught + words
   }
 
+  claim if succeeds
+      and not words.is_empty()
+      and @vocabulary() returns wider
+      and count_readings(moved, wider) returns count {
+    count <= 500
+  }
+
   if words.is_empty() { return }
 
   known = @vocabulary()

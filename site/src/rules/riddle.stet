@@ -43,10 +43,22 @@ pub fn Riddle.new(line: [Piece], message: [Text], vocabulary: Vocabulary = built
 // Its size goes before it, where a cut can't take it.
 pub fn Riddle.code(self) -> Text {
   // Wherever it's cut short, it's called damaged.
-  claim every size in 0..result.size { decode(result[..size]) is none }
+  claim every cut: Text {
+    if cut.size < result.size and result.starts_with(cut) and decode(cut) returns opened {
+      opened is none
+    }
+  }
 
   taught = if @vocabulary.taught.is_empty() { "" } else { "{@vocabulary.taught.join(" ")};" }
-  body = codec.base64_url("{taught}{notation.write(@line)}:{@message.join(" ")}")
+  with_size(codec.base64_url("{taught}{notation.write(@line)}:{@message.join(" ")}"))
+}
+
+fn with_size(body: Str) -> Text {
+  claim body_of(result) == body
+  claim every code: Text {
+    if code.size < result.size and result.starts_with(code) { body_of(code) is none }
+  }
+
   "{body.size}.{body}"
 }
 

@@ -41,7 +41,9 @@ pub view Help(on.close) {
     </details>
     <details>
       <summary>"Keys"</summary>
-      <p>"Type a letter to lay its tile. Space presses a button only once you've used Tab to get there."</p>
+      <p>
+        "Type a letter to lay its tile. Space presses a button only once you've used Tab to get there."
+      </p>
       <shortcuts.Sheet commands={keys.commands}/>
     </details>
     <details>

@@ -84,14 +84,12 @@ pub fn explain_word(problem: Unteachable) -> Text {
 pub fn explain_obstacle(obstacle: Obstacle) -> Text {
   match obstacle {
     // A move that's made with the form open wouldn't mend the saved sheet.
-    :sheet(message) if bench.is_changing and message == game.message.join(" ") =>
-      "Your sheet for “{message}” would then have too many readings. Cancel and change that sheet, or forget another word, first."
+    :sheet(message) if bench.is_changing and message == game.message.join(" ") => "Your sheet for “{message}” would then have too many readings. Cancel and change that sheet, or forget another word, first."
     :sheet(message) => {
       which = if message.is_empty() { "with no message" } else { "for “{message}”" }
       "Your sheet {which} would then have too many readings. Change that sheet, or forget another word, first."
     }
-    :moved_tiles =>
-      "The tiles that you've moved would then have too many readings. Change them, or forget another word, first."
+    :moved_tiles => "The tiles that you've moved would then have too many readings. Change them, or forget another word, first."
     :tangles_message(message) =>
       "Your open message, “{message}”, would then be too tangled for Robin to read."
     :in_message(word) => "“{word}” is in your open message. Choose New message first."
