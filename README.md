@@ -71,9 +71,10 @@ The claims are in site/src/rules, and are about the rules alone. That the page h
 - **A heart is won exactly by a solution, and a golden heart exactly by one that nothing the sheet can hold beats** (progress.stet). A saved heart has to be a solution too, whatever text was saved.
 - **In the story, a later try never makes a message's best solution worse** (progress.stet). After a solution, the best has no more tiles than that one. Playing another message, teaching, forgetting and changing a message all leave it alone.
 - **There are never more than 50 taught words, and each is a word as rule 10 defines it,** even those from a link or from saved data (vocabulary.stet).
-- **Teaching or forgetting leaves every sheet's arrangement saved, and within the limits** (progress.stet). If it's refused, nothing changes. The Taught words list adds or removes just the word that it's given, and the story uses no taught word. Which words a typed message teaches, and when a word is refused for the sake of a sheet or a message, are only tested.
-- **Changing a message loses no saved arrangement** (progress.stet). The old message's sheet and all the others keep what they have when the change is made. The new message keeps its own tiles, or gets the old sheet's if it has none. A refused change changes nothing and teaches nothing, and making the same message again changes no sheet. When a change is refused is only tested.
+- **Teaching or forgetting leaves every sheet's arrangement saved, and within the limits** (progress.stet). If it's refused, nothing changes. A word from the Taught words list doesn't take a change's moved tiles past 500 readings. The Taught words list adds or removes just the word that it's given, and the story uses no taught word. Which words a typed message teaches, and when a word is refused for the sake of a sheet or a message, are only tested.
+- **Changing a message loses no saved arrangement** (progress.stet). The old message's sheet and all the others keep what they have when the change is made. The new message keeps its own tiles, or gets the change's if it has none. A refused change changes nothing and teaches nothing, and making the same message again changes no sheet. When a change is refused is only tested, and so is that a move made with the form open saves nothing.
 - **A riddle is made with just the readings that its sender has, and no words that its tiles don't say** (riddle.stet). It keeps the sender's message if they do say it. That the link brings the friend the same riddle, with its readings in the same order, is only tested.
+- **A link that Share makes never opens if its code is cut short,** however many characters are lost from its end (riddle.stet). That the whole link opens, and which cuts of an older link are told, are only tested.
 - **An arrangement that's saved as text reads back the same** (notation.stet).
 
 A sheet that's kept can still be out of reach, since it's opened by typing its message, and no claim says that the message is still offered. That's only tested, and only for the open message. A word that's taught later can make another message too tangled, until that word is forgotten.
@@ -84,11 +85,13 @@ A sheet that's kept can still be out of reach, since it's opened by typing its m
 - That a puzzle can be made, and its known arrangement laid out move by move, for the story's twelve messages, every single word and random phrases.
 - That whatever a sheet can say is offered as a message, but for the limit on spellings and readings in rule 6.
 - That a move puts the right piece in the right place. Every way to place a piece in a line of up to six is compared with a plain model.
-- That the sheet on show is the one that's saved, and its allowance is the open message's. Both are checked after every event in the page tests (bench.stet).
+- That the sheet on show, or the one that's put aside during a change, is the one that's saved, and that the allowance and the words are the open message's. These are checked after every event in the page tests (bench.stet).
 - That Undo and Redo go by the words that Robin knows now, and that a tab which has missed another's lesson can't spoil a sheet.
-- Change message's form, Cancel and Escape, what happens to Undo, and the notice that a saved sheet was opened. Random runs of changes are compared with a plain model.
+- Change message's form, Cancel and Escape, what happens to Undo, and the notice that a saved sheet was opened. Random runs of changes are compared with a plain model, and random moves with the form open are followed by each way of ending the change.
 - How typed text is made into words, and which reason a notice gives.
 - That the message stays in sight at 390 by 800, and the buttons, the form and the offer stay on their card at 320. A sheet that's too tall to share the window with the tray still has to be scrolled.
+- That Space presses no button without Tab, on the page and in its dialogs, and what puts a riddle away and brings it back. A phone's own Back button hasn't been tried.
+- That a tap leaves the tools and the tray in place, and the message in sight, in four windows from 320 to 1280 wide.
 - Robin's answers, the hints, the keepsake's totals, links, and saving in the browser, including from two tabs.
 - That looking closer shows each tile at least 24 pixels wide, in windows of 1280 by 800 and 390 by 800, and that no key or button changes anything meanwhile.
 - Everything else on the screen: that the picture matches the arrangement and wraps as one line, that the bubble lists the readings and says when some are out of sight, and the buttons, keys and dragging. One test scrolls through 500 readings, and one plays the whole story.
