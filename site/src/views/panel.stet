@@ -19,6 +19,7 @@ pub view FirmPanel(title: Str, children: view(), on.close) {
       if event.key != "Escape" or page.exists("dialog dialog") { return }
 
       event.prevent_default()
+      event.stop_propagation()
       on.close()
     }, capture: true)
   }

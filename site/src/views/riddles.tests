@@ -245,6 +245,21 @@ test "Escape puts a riddle away wherever Tab or a click has left the focus" {
   }
 }
 
+test "Escape puts away a riddle that Back has brought, and not the change behind it" {
+  set_time_limit(120s)
+  tab = open_tab(already_sent)
+  for button in ["Close", "Own words"] { tab.click(button) }
+  ask_for(tab, "Be mine")
+  for button in ["Change message", "Add A"] { tab.click(button) }
+  for tabs in 0..5 {
+    tab.back()
+    expect is_unread(tab)
+    for _ in 0..tabs { tab.press("tab") }
+    tab.press("escape")
+    expect tab.count(css("dialog")) == 0 and tab.is_visible("Cancel") and laid(tab) == ["A"]
+  }
+}
+
 test "the other dialogs close on a tap outside" {
   tab = open_phone("/?riddle=oops")
   tap_outside(tab)
