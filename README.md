@@ -51,7 +51,7 @@ The brief left these open, and this is how they were decided:
 - Teaching and forgetting keep Undo and Redo. A step that would now have too many readings is refused with a notice, and works again once the word is forgotten.
 - A sheet whose message has a forgotten word is judged by the words that Robin knows now. So teaching that word again can be refused, until a word that was taught meanwhile is forgotten.
 - A link that carries a word which is in none of its readings is damaged, since Share never makes one.
-- A link's code begins with its size. One that was sent before that was so still opens, and if it's cut short, it's called damaged unless what's left is a whole link that Share could have made. That's so when the cut leaves none of the message, or leaves another reading, as BE of BEE. The first links carried their puzzle even if the tiles didn't say it, so with no taught words, it's also so when what's left is a message that allows that many tiles, as SO does for `(S on ear)`. Such a link has the right tiles and readings, but may say another first. A link that has lost `riddle` from its address too just opens the game.
+- A link's code begins with its size. An older link, which has no size, still opens. If it's cut short, it's called damaged unless what's left is a whole link that Share could have made. That's so when the cut leaves none of the message, or leaves another reading, as BE of BEE. The first links carried their puzzle even if the tiles didn't say it, so with no taught words, it's also so when what's left is a message that allows that many tiles, as SO does for `(S on ear)`. Such a link has the right tiles and readings, but may say another first. A link that has lost `riddle` from its address too just opens the game.
 - The two phrases that delight Robin do so only as a whole reading. With a name added, she hears the no in them.
 - A change of message is refused if it would bring more tiles than the new message allows, since rule 4 comes first. The notice gives both numbers, and points to New message.
 - The old message is the open one until the change is made. So it stays on the card, its allowance holds for the moves made meanwhile, and a word that would get it or its saved sheet refused isn't taught. Nor is one that would take the moved tiles past 500 readings.
