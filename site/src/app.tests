@@ -1,5 +1,5 @@
-import test_tabs { BrowserTab, css, open_blank_tab, open_tab, wait }
-import ./playing { accept_offer, ask_for, laid, open_own_words, play, text_of }
+import test_tabs { BrowserTab, css, open_tab, wait }
+import ./playing { accept_offer, ask_for, laid, open_own_words, open_phone, play, text_of }
 
 with test_tabs
 
@@ -62,10 +62,7 @@ fn expect_on_card(tab: BrowserTab) {
 
 test "on the narrowest phone, a finger teaches the widest word, and it all stays on the card" {
   widest = "MOON".repeat(5)
-  tab = open_blank_tab()
-  tab.add_touch_screen()
-  tab.resize(320, 800)
-  tab.visit("/")
+  tab = open_phone("/", width: 320)
   tab.tap("Own words")
   expect_on_card(tab)
   tab.type("A message of your own", "Tina, {widest}")
@@ -81,10 +78,7 @@ test "on the narrowest phone, a finger teaches the widest word, and it all stays
 
 test "on the narrowest phone, a finger changes a message, and it all stays on the card" {
   set_time_limit(120s)
-  tab = open_blank_tab()
-  tab.add_touch_screen()
-  tab.resize(320, 800)
-  tab.visit("/")
+  tab = open_phone("/", width: 320)
   tab.tap("Own words")
   ask_for(tab, "Will you marry me")
   for button in ["Add W", "Hint", "Change message", "Cancel", "Change message"] {

@@ -1,6 +1,6 @@
 import random
 import test_tabs { BrowserTab, css, open_tab }
-import ./playing { ask_for, laid, open_own_words, play, text_of }
+import ./playing { ask_for, forge_save, laid, open_own_words, play, saved_text, text_of }
 
 with test_tabs
 
@@ -136,7 +136,7 @@ test "a message from another tab starts afresh, even if its sheet looks the same
   play(tab, "W")
   for button in ["Clear", "Hint"] { tab.click(button) }
 
-  tab.store(:local, "proposal-in-pieces", `{"own_message": "SONG"}`)
+  forge_save(tab, `{"own_message": "SONG"}`)
   expect text_of(tab, ".message") == "SONG"
   expect tab.is_disabled("Undo") and tab.is_visible("Hint")
 }
@@ -148,11 +148,11 @@ test "a tab that can't save keeps its sheet when another tab saves" {
   other.set_storage_full(false)
   other.click("Message 2")
   play(other, "H")
-  expect other.stored(:local, "proposal-in-pieces")?.contains("HONEY") == true
+  expect saved_text(other).contains("HONEY")
   expect laid(full) == ["W in G"]
 }
 
-type Step = lay | remove | undo | redo | change_scene | change_message | reload
+type Step = lay | remove | undo | redo | change_scene | new_message | reload
 
 fn take_step(tab: BrowserTab, step: Step, letter: Str) {
   match step {
@@ -161,9 +161,9 @@ fn take_step(tab: BrowserTab, step: Step, letter: Str) {
     :undo => tab.press("ctrl+z")
     :redo => tab.press("ctrl+shift+z")
     :change_scene => tab.click(if is_in_story(tab) { "Own words" } else { "Message 2" })
-    :change_message if is_in_story(tab) => {}
-    :change_message if tab.is_visible("New message") => tab.click("New message")
-    :change_message => ask_for(tab, if letter == "a" { "be mine" } else { "wine" })
+    :new_message if is_in_story(tab) => {}
+    :new_message if tab.is_visible("New message") => tab.click("New message")
+    :new_message => ask_for(tab, if letter == "a" { "be mine" } else { "wine" })
     :reload => tab.reload()
   }
 }
@@ -196,11 +196,7 @@ test "two tabs both show what was last laid on a sheet, and neither undoes the o
 
 test "a heart that's written into the saved text has to be a solution" {
   tab = open_tab("/")
-  tab.store(
-    :local,
-    "proposal-in-pieces",
-    `{"best": {"WING": "W I N G", "HONEY": "(W in G)", "SO NEAR": "S O N ear"}}`,
-  )
+  forge_save(tab, `{"best": {"WING": "W I N G", "HONEY": "(W in G)", "SO NEAR": "S O N ear"}}`)
   tab.reload()
   expect [1, 2, 7].map(number => prize(tab, number) else "") == ["unsolved", "unsolved", "heart"]
 }
@@ -211,7 +207,7 @@ test "saved progress that makes no sense doesn't stop the page" {
     `{"scene": 99, "drafts": {"story:MARRY ME UNDER STARS IN SPRING": "(("}}`,
   ] {
     tab = open_tab("/")
-    tab.store(:local, "proposal-in-pieces", text)
+    forge_save(tab, text)
     tab.reload()
     play(tab, "M")
     expect laid(tab) == ["M"]

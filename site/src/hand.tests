@@ -1,5 +1,5 @@
-import test_tabs { BrowserTab, css, open_blank_tab, wait }
-import ./playing { laid, open_own_words, open_sheet, play, text_of }
+import test_tabs { BrowserTab, css, wait }
+import ./playing { laid, open_own_words, open_phone, open_sheet, play, text_of }
 
 with test_tabs
 
@@ -65,10 +65,7 @@ test "Escape gives up a drag" {
 }
 
 test "a finger taps two tiles, and drags one into the other" {
-  tab = open_blank_tab()
-  tab.add_touch_screen()
-  tab.resize(390, 844)
-  tab.visit("/")
+  tab = open_phone("/", height: 844)
   tab.tap("Add W")
   tab.tap("Add G")
   wait(1s)

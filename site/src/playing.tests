@@ -1,6 +1,7 @@
 // What the page tests do and look at.
-import codec
+import json
 import test_tabs { BrowserTab, css, open_blank_tab, open_tab, wait }
+import ./rules/helpers { unsized_code }
 
 pub fn open_own_words() -> BrowserTab {
   tab = open_tab("/")
@@ -8,10 +9,10 @@ pub fn open_own_words() -> BrowserTab {
   tab
 }
 
-pub fn open_phone(address: Str) -> BrowserTab {
+pub fn open_phone(address: Str, width: Int = 390, height: Int = 800) -> BrowserTab {
   tab = open_blank_tab()
   tab.add_touch_screen()
-  tab.resize(390, 800)
+  tab.resize(width, height)
   tab.visit(address)
   tab
 }
@@ -45,13 +46,34 @@ pub fn laid(tab: BrowserTab) -> List<Text> {
 
 pub fn text_of(tab: BrowserTab, selector: Str) -> Text { tab.texts(css(selector)).join(" | ") }
 
-// A friend's tab, in a window of this width, on a link to this arrangement.
-pub fn open_riddle(arrangement: Str, width: Int) -> BrowserTab {
+// The address of a link of the older kind, which has no size at its front.
+pub fn unsized_link(contents: Str) -> Text { "/?riddle={unsized_code(contents)}" }
+
+// A friend's tab, in a window of this width, on such a link to this arrangement.
+pub fn open_unsized_link(arrangement: Str, width: Int) -> BrowserTab {
   tab = open_blank_tab(browser: "friend")
   tab.resize(width, 800)
-  tab.visit("/?riddle={codec.base64_url("{arrangement}:")}")
+  tab.visit(unsized_link("{arrangement}:"))
   wait(1s)
   tab
+}
+
+// This is written out again, so that a test fails if the page looks for saved games elsewhere.
+const storage_key = "proposal-in-pieces"
+
+pub fn saved_text(tab: BrowserTab) -> Text {
+  tab.stored(:local, storage_key) else panic("nothing is saved")
+}
+
+// Replaces all that's saved, as another tab would. The page isn't told unless it `is_heard`.
+pub fn forge_save(tab: BrowserTab, text: Str, is_heard: Bool = true) {
+  tab.store(:local, storage_key, text, is_heard: is_heard)
+}
+
+// The saved text of a game that's in Own words, with no message.
+pub fn own_words_save(arrangement: Str, words: [Text] = []) -> Text {
+  drafts = "\{\"own:\": \"{arrangement}\"}"
+  "\{\"scene\": null, \"drafts\": {drafts}, \"taught\": {json.encode(words)}}"
 }
 
 // Own words with no message, in a window of this width, with this arrangement already laid.
@@ -59,11 +81,7 @@ pub fn open_sheet(arrangement: Str, width: Int) -> BrowserTab {
   tab = open_blank_tab()
   tab.resize(width, 800)
   tab.visit("/")
-  tab.store(
-    :local,
-    "proposal-in-pieces",
-    "\{\"scene\": null, \"drafts\": \{\"own:\": \"{arrangement}\"}}",
-  )
+  forge_save(tab, own_words_save(arrangement))
   tab.reload()
   wait(1s)
   tab

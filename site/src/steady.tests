@@ -53,8 +53,7 @@ test "no tap on a tile or a tool moves them, or takes the message out of sight" 
     (768, 900, 1000.0),
     (1280, 800, 0.0),
   )
-  tab = open_phone("/")
-  tab.resize(width, height)
+  tab = open_phone("/", width: width, height: height)
   tab.tap("Message 12")
   scroll_by(tab, distance)
   for step in growing_and_shrinking.words() {

@@ -1,6 +1,6 @@
 import random
 import test_tabs { BoundingBox, BrowserTab, css, open_tab, wait }
-import ../playing { open_own_words, open_riddle, open_sheet, play, text_of }
+import ../playing { open_own_words, open_sheet, open_unsized_link, play, text_of }
 
 with test_tabs
 
@@ -80,7 +80,7 @@ test "a line that wraps on a phone goes on as writing does" {
   play(tab, "W I L L ewe M A R R Y M E")
   tab.click("Share")
   wait(1s)
-  friend = open_riddle("W I L L ewe M A R R Y M E", 390)
+  friend = open_unsized_link("W I L L ewe M A R R Y M E", 390)
   for (viewer, place) in [(tab, "#sheet"), (tab, "dialog"), (friend, "dialog")] {
     expect rows_in(viewer, place).size > 1
     expect_one_line(viewer, place)
@@ -92,7 +92,7 @@ test "a line that wraps on a phone goes on as writing does" {
 }
 
 test "a last piece that drops to a second row doesn't sit under the middle of the first" {
-  friend = open_riddle("(((S in G) in G) in S) P ring", 390)
+  friend = open_unsized_link("(((S in G) in G) in S) P ring", 390)
   expect rows_in(friend, "dialog").map(row => row.size) == [2, 1]
   expect_one_line(friend, "dialog")
 }
@@ -111,7 +111,7 @@ test "any arrangement is one line, in a window of any width" {
   set_time_limit(120s)
   var rng = random.new(each(1, 2, 3, 4))
   arrangement = List.filled_by(4, _ => shapes[rng.below(shapes.size)]).join(" ")
-  (tab, friend) = (open_sheet(arrangement, 1280), open_riddle(arrangement, 1280))
+  (tab, friend) = (open_sheet(arrangement, 1280), open_unsized_link(arrangement, 1280))
   tab.click("Share")
   for width in [1280, 640 + rng.below(300), 400 + rng.below(240), 390, 320] {
     for (viewer, place) in [(tab, "#sheet"), (tab, "dialog"), (friend, "dialog")] {

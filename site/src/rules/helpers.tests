@@ -1,10 +1,26 @@
+import codec
 import ./notation
-import ./pieces { Piece }
+import ./pieces { Piece, Position, join }
 import ./vocabulary { Vocabulary }
 
 pub fn line(text: Str) -> List<Piece> { notation.parse(text) else panic("can't parse {text}") }
 
 pub fn piece(text: Str) -> Piece { line("({text})")[0] }
+
+// Lays a piece at the end of a line, and then groups the last two pieces once for each position.
+pub fn lay_and_group(earlier: [Piece], last: Piece, groupings: [Position?]) -> List<Piece> {
+  var next = earlier + [last]
+  for grouping in groupings {
+    position = grouping else continue
+    [.., subject, target] = next else continue
+    next = next[..next.size - 2] + [join(subject, position, target)]
+  }
+
+  next
+}
+
+// The code of a link of the older kind, which has no size at its front.
+pub fn unsized_code(contents: Str) -> Text { codec.base64_url(contents) }
 
 // This has exactly as many readings as a board may have, which is 500.
 pub const most_readings = "((bee over moon) on A) A can (house over can) knot"

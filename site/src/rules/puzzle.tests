@@ -1,5 +1,5 @@
 import ./board { Refusal }
-import ./helpers { line }
+import ./helpers { lay_and_group, line }
 import ./pieces { Position, join }
 import ./progress { prize_for }
 import ./story { scenes }
@@ -163,13 +163,8 @@ const groupings: List<Position?> = [none, :inside, :inside, :inside, :on, :under
 test "whatever a sheet says with the fewest tiles can be made a puzzle" (steps: [(u8, u8, u8); 7]) {
   var board = Board.empty(16)
   for (pick, inner, outer) in steps {
-    var next = board.line + [wordy[Int(pick) % wordy.size]]
-    for grouping in [inner, outer] {
-      position = groupings[Int(grouping) % groupings.size] else continue
-      [.., subject, target] = next else continue
-      next = next[..next.size - 2] + [join(subject, position, target)]
-    }
-
+    positions = [inner, outer].map(grouping => groupings[Int(grouping) % groupings.size])
+    next = lay_and_group(board.line, wordy[Int(pick) % wordy.size], positions)
     board = Board.of(next, 16) catch _ { continue }
   }
 

@@ -1,4 +1,4 @@
-import ./helpers { line, made_up_words, most_readings, wordy_line, wordy_vocabulary }
+import ./helpers { line, made_up_words, most_readings, unsized_code, wordy_line, wordy_vocabulary }
 import ./speech { speech }
 
 test "a riddle reads back from its code" {
@@ -9,14 +9,14 @@ test "a riddle reads back from its code" {
 }
 
 test "an old link that holds more than its tiles say still opens" {
-  expect decode(codec.base64_url("H I:I LOVE YOUR SISTER")) == Riddle(line("H I"), [])
+  expect decode(unsized_code("H I:I LOVE YOUR SISTER")) == Riddle(line("H I"), [])
 }
 
 test "one of the first links opens with any tiles that its puzzle allowed, and no more" {
   for scene in scenes {
     tiles = "Q ".repeat(scene.puzzle().allowance)
-    expect decode(codec.base64_url("{tiles}:{scene.message}")) == Riddle(line(tiles), [])
-    expect decode(codec.base64_url("{tiles}Q:{scene.message}")) is none
+    expect decode(unsized_code("{tiles}:{scene.message}")) == Riddle(line(tiles), [])
+    expect decode(unsized_code("{tiles}Q:{scene.message}")) is none
   }
 }
 
@@ -34,17 +34,17 @@ const old_links: List<(Text, Text, List<Text>)> = [
 
 test "an old link that's cut short is damaged, unless Share could have made what's left" {
   for (tiles, message, whole) in old_links {
-    code = codec.base64_url("{tiles}:{message}")
+    code = unsized_code("{tiles}:{message}")
     expect decode(code) is not none
     for size in 0..code.size {
       expect (decode(code[..size]) is not none)
-        == whole.any(left => code[..size] == codec.base64_url("{tiles}:{left}"))
+        == whole.any(left => code[..size] == unsized_code("{tiles}:{left}"))
     }
 
     // Where a cut falls between two letters depends on the length of what's before them.
     for size in 0..message.size {
       left = message[..size]
-      expect (decode(codec.base64_url("{tiles}:{left}")) is not none) == whole.has(left)
+      expect (decode(unsized_code("{tiles}:{left}")) is not none) == whole.has(left)
     }
   }
 }
@@ -52,7 +52,7 @@ test "an old link that's cut short is damaged, unless Share could have made what
 test "a code is refused if it's damaged, or no board could hold it" {
   for code in ["", "?", "_w"] { expect decode(code) is none }
   for text in [":", "(W in G)", "(W in:", "{"A ".repeat(17)}:", "{"bee ".repeat(9)}:"] {
-    expect decode(codec.base64_url(text)) is none
+    expect decode(unsized_code(text)) is none
   }
 }
 
@@ -64,7 +64,7 @@ test "a board at any of its limits can be sent" {
 }
 
 test "a link whose words break a rule or a limit is damaged" {
-  expect decode(codec.base64_url("AA;{"A ".repeat(13)}:")) is not none
+  expect decode(unsized_code("AA;{"A ".repeat(13)}:")) is not none
   for text in [
     "AA;{"A ".repeat(14)}:",
     "X;X:",
@@ -76,7 +76,7 @@ test "a link whose words break a rule or a limit is damaged" {
     "{"MOON".repeat(5)}S;{"moon ".repeat(5)} S:",
     "{made_up_words(51).join(" ")};Q A A:",
   ] {
-    expect decode(codec.base64_url(text)) is none
+    expect decode(unsized_code(text)) is none
   }
 }
 

@@ -1,5 +1,5 @@
 import ./board { Board }
-import ./helpers { line }
+import ./helpers { lay_and_group, line }
 import ./notation
 import ./pieces { tile_count }
 import ./spelling { spellings }
@@ -54,13 +54,8 @@ const overlapping: List<Tile> = line("I N O R G T E S L ant ear heart can knot b
 test "no line of up to sixteen tiles beats the solver" (steps: [(u8, Position?, Position?); 16]) {
   var given = List<Piece>()
   for (pick, inner, outer) in steps {
-    var next = given + [Piece.single(overlapping[Int(pick) % overlapping.size])]
-    for grouping in [inner, outer] {
-      position = grouping else continue
-      [.., subject, target] = next else continue
-      next = next[..next.size - 2] + [join(subject, position, target)]
-    }
-
+    tile = Piece.single(overlapping[Int(pick) % overlapping.size])
+    next = lay_and_group(given, tile, [inner, outer])
     given = (Board.of(next, 16) catch _ { continue }).line
     all = spellings(given)
     expect_no_dearer(given, all[Int(pick) % all.size])

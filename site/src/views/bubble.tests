@@ -1,6 +1,7 @@
-import codec
-import test_tabs { BrowserTab, css, open_blank_tab, wait }
-import ../playing { open_own_words, open_riddle, open_sheet, play, text_of }
+import test_tabs { BrowserTab, css, wait }
+import ../playing {
+  open_own_words, open_phone, open_sheet, open_unsized_link, play, text_of, unsized_link,
+}
 import ../rules/helpers { line, most_readings }
 import ../rules/reading { readings }
 
@@ -94,10 +95,7 @@ test "the End key reaches the last reading in the bubble itself" {
 }
 
 test "a finger opens all 500 readings of the longest list" {
-  tab = open_blank_tab()
-  tab.add_touch_screen()
-  tab.resize(390, 800)
-  tab.visit("/?riddle={codec.base64_url("{most_readings}:")}")
+  tab = open_phone(unsized_link("{most_readings}:"))
   tab.tap("Ask Robin")
   wait(1s)
   tab.tap("See all 500 readings")
@@ -137,11 +135,11 @@ test "as the list changes, the sign shows just when it's needed, and the sheet s
 test "the sign follows the window's width, in a riddle as on the stage behind it" {
   set_time_limit(120s)
   arrangement = each("bee", "I heart ewe", teacups)
-  earlier = open_riddle(arrangement, 1280)
+  earlier = open_unsized_link(arrangement, 1280)
   for button in ["Close", "Own words"] { earlier.click(button) }
 
   play(earlier, "bee bee")
-  tab = open_riddle(arrangement, 1280)
+  tab = open_unsized_link(arrangement, 1280)
   tab.click("Ask Robin")
   for width in [1280, 390, 1280] {
     tab.resize(width, 800)

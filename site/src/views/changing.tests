@@ -2,7 +2,8 @@
 import random
 import test_tabs { BrowserTab, css }
 import ../playing {
-  accept_offer, ask_for, change_to, forget, laid, open_own_words, play, taught, teach, text_of,
+  accept_offer, ask_for, change_to, forge_save, forget, laid, open_own_words, play, saved_text,
+  taught, teach, text_of,
 }
 
 with test_tabs
@@ -20,10 +21,6 @@ fn open_with(message: Str, steps: Str) -> BrowserTab {
 fn start_anew(tab: BrowserTab, message: Str) {
   tab.click("New message")
   ask_for(tab, message)
-}
-
-fn saved_text(tab: BrowserTab) -> Text {
-  tab.stored(:local, "proposal-in-pieces") else panic("nothing is saved")
 }
 
 test "a name is added to a proposal that's laid, and the old message keeps its sheet" {
@@ -201,9 +198,8 @@ test "a tab that has missed another's save carries its own message's tiles, and 
     each(("Be my wife", "bee M Y", saved_notice), ("Be mine forever", "bee M", ""))
   tab = open_with("Be mine", "bee M")
   tab.click("Change message")
-  tab.store(
-    :local,
-    "proposal-in-pieces",
+  forge_save(
+    tab,
     `{"own_message": "BE MY WIFE", "drafts": {"own:BE MINE": "bee M", "own:BE MY WIFE": "bee M Y"}}`,
     is_heard: false,
   )

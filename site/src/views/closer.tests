@@ -1,6 +1,8 @@
 import random
-import test_tabs { BoundingBox, BrowserTab, css, open_blank_tab, wait }
-import ../playing { laid, open_own_words, open_riddle, open_sheet, play, text_of }
+import test_tabs { BoundingBox, BrowserTab, css, open_tab, wait }
+import ../playing {
+  laid, open_own_words, open_phone, open_sheet, open_unsized_link, play, saved_text, text_of,
+}
 import ../rules/board { Board }
 import ../rules/pieces { Position, join }
 import ../rules/tiles { all_tiles }
@@ -91,7 +93,7 @@ test "a small group's outline goes round its tiles, and isn't hidden behind them
 }
 
 test "a friend looks closer by keyboard alone, and is given no reading" {
-  tab = open_riddle(spring, 390)
+  tab = open_unsized_link(spring, 390)
   for key in ["tab", "enter"] { press(tab, key) }
 
   expect tab.bounding_box(css(".lens .tile:not(.host)[data-tile=S] .face")) == faces(tab)[3]
@@ -111,10 +113,8 @@ test "a friend looks closer by keyboard alone, and is given no reading" {
 
 test "a mouse or a finger moves the picture, and its buttons zoom it" {
   is_touch = each(false, true)
-  tab = open_blank_tab()
-  if is_touch { tab.add_touch_screen() }
+  tab = if is_touch { open_phone("/") } else { open_tab("/") }
   tab.resize(390, 800)
-  tab.visit("/")
   tab.click("Own words")
   expect tab.is_disabled("Look closer")
   play(tab, "S G in G in S in P ring")
@@ -165,7 +165,7 @@ test "the look begins with every tile wide enough, and the smallest in sight" {
   set_time_limit(120s)
   line = awkward_line(each(0..6))
   for width in [1280, 390] {
-    tab = open_riddle(notation.write(line), width)
+    tab = open_unsized_link(notation.write(line), width)
     tab.click(css("dialog .look button"))
     wait(1s)
     seen = faces(tab)
@@ -181,7 +181,7 @@ test "no key or button changes anything while the player looks closer" {
   tab = open_own_words()
   play(tab, "S G in G in A B")
   tab.click("Undo")
-  saved = tab.stored(:local, "proposal-in-pieces")
+  saved = saved_text(tab)
   tab.click("Look closer")
 
   // Each button has been pressed until it can do no more by the time that the keys are tried.
@@ -195,7 +195,7 @@ test "no key or button changes anything while the player looks closer" {
   }
 
   tab.click("Close")
-  expect laid(tab) == ["(S in G) in G", "A"] and tab.stored(:local, "proposal-in-pieces") == saved
+  expect laid(tab) == ["(S in G) in G", "A"] and saved_text(tab) == saved
   expect tab.attribute(css("#piece-1"), "aria-pressed") == "true"
   tab.click("Redo")
   expect laid(tab) == ["(S in G) in G", "A", "B"] and tab.is_disabled("Redo")

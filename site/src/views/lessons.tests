@@ -1,6 +1,7 @@
-import json
 import test_tabs { BrowserTab, css }
-import ../playing { ask_for, forget, laid, open_own_words, play, taught, teach, text_of }
+import ../playing {
+  ask_for, forge_save, forget, laid, open_own_words, own_words_save, play, taught, teach, text_of,
+}
 import ../rules/helpers { made_up_words }
 
 with test_tabs
@@ -42,7 +43,7 @@ test "a word that can't be taught is refused with the reason" {
 
 test "a fifty-first word is refused until another is forgotten" {
   tab = open_own_words()
-  tab.store(:local, "proposal-in-pieces", "\{\"taught\": {json.encode(made_up_words(49))}}")
+  forge_save(tab, own_words_save("", words: made_up_words(49)))
   expect teach(tab, "Jo") == ""
   expect teach(tab, "Al")
     == "There's no room for “AL”. Robin can be taught 50 words, so forget one first."
@@ -116,16 +117,11 @@ test "a tab that has missed another's save can't take a sheet past its limit" {
   (thirteen, fourteen) = ("A ".repeat(13).trim(), "A ".repeat(14).trim())
   tab = open_own_words()
   play(tab, thirteen)
-  save_unheard(tab, thirteen, ["AA"])
+  forge_save(tab, own_words_save(thirteen, words: ["AA"]), is_heard: false)
   play(tab, "A")
   expect laid(tab).size == 13 and taught(tab) == "AA"
 
-  save_unheard(tab, fourteen, [])
+  forge_save(tab, own_words_save(fourteen), is_heard: false)
   expect teach(tab, "A'A").starts_with("Your sheet with no message")
   expect laid(tab).size == 14 and taught(tab) == ""
-}
-
-fn save_unheard(tab: BrowserTab, arrangement: Str, words: [Text]) {
-  text = "\{\"drafts\": \{\"own:\": \"{arrangement}\"}, \"taught\": {json.encode(words)}}"
-  tab.store(:local, "proposal-in-pieces", text, is_heard: false)
 }

@@ -1,6 +1,8 @@
 import codec
 import test_tabs { BrowserTab, css, open_tab, role }
-import ../playing { ask_for, laid, open_own_words, open_phone, play, taught, teach, text_of }
+import ../playing {
+  ask_for, laid, open_own_words, open_phone, play, taught, teach, text_of, unsized_link,
+}
 import ../rules/helpers { happy_yes }
 
 with test_tabs
@@ -14,7 +16,7 @@ test "a friend opens the link, sees the tiles, and asks Robin" {
   link = tab.value("Link")
   expect tab.copied() == link and tab.is_visible("Copied.")
 
-  friend = open_tab("/?{link.cut('?').1 else ""}", browser: "phone")
+  friend = open_tab("/?{link.cut('?').1 else ""}", browser: "friend")
   expect friend.count(css("dialog .tile")) == 3 and friend.count(css("dialog .reading")) == 0
   friend.click("Ask Robin")
   expect text_of(friend, "dialog .reading") == "“I LOVE YOU”"
@@ -34,8 +36,7 @@ test "a link doesn't carry a typed message that its tiles don't say" {
 }
 
 test "a link can't make Robin say what its tiles don't" {
-  forged = codec.base64_url("ring:MARRY ME")
-  tab = open_tab("/?riddle={forged}")
+  tab = open_tab(unsized_link("ring:MARRY ME"))
   tab.click("Ask Robin")
   expect text_of(tab, "dialog .reading") == "“RING”"
 }
@@ -71,7 +72,7 @@ test "a link carries just the taught words that it says, and teaches the friend 
   tab.click("Share")
   expect carried_by(tab) == "SIMONE;bee (M in E) S I (M on E):BE MINE SIMONE"
 
-  friend = open_tab("/", browser: "phone")
+  friend = open_tab("/", browser: "friend")
   friend.click("Own words")
   teach(friend, "Sim")
   friend.visit("/?riddle={code_in(tab)}")
@@ -87,11 +88,11 @@ test "a link carries just the taught words that it says, and teaches the friend 
 test "an old link isn't read with the friend's own words" {
   friend = open_own_words()
   teach(friend, "Tina")
-  friend.visit("/?riddle={codec.base64_url("(T in A):")}")
+  friend.visit(unsized_link("(T in A):"))
   friend.click("Ask Robin")
   expect text_of(friend, "dialog .reading, dialog .others b") == "“TIN A”"
 
-  friend.visit("/?riddle={codec.base64_url("AA;{"A ".repeat(14)}:")}")
+  friend.visit(unsized_link("AA;{"A ".repeat(14)}:"))
   expect friend.has_text(css("dialog"), "This link has lost some of its pieces.")
 }
 
@@ -112,7 +113,7 @@ test "with no message, the sender chooses which reading is said first" {
   tab.type("Robin says this first", "WILL YOU MARRY ME")
   expect not tab.is_visible("Copied.")
 
-  friend = open_tab("/?riddle={code_in(tab)}", browser: "phone")
+  friend = open_tab("/?riddle={code_in(tab)}", browser: "friend")
   friend.click("Ask Robin")
   expect text_of(friend, "dialog .reading") == "“WILL YOU MARRY ME”"
   expect text_of(friend, "dialog .others li") == "WILL EWE MARRY ME You'd have to ask the ewe."
@@ -142,7 +143,7 @@ test "a link opens as it was sent, and is damaged with any number of characters 
   tab.click("Share")
   code = code_in(tab)
 
-  friend = open_tab("/?riddle={code}", browser: "phone")
+  friend = open_tab("/?riddle={code}", browser: "friend")
   friend.click("Ask Robin")
   expect text_of(friend, "dialog .reading") == "“{message}”"
   for size in reverse 0..code.size {
