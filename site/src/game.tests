@@ -1,6 +1,6 @@
 import random
 import test_tabs { BrowserTab, css, open_tab }
-import ./playing { ask_for, forge_save, laid, open_own_words, play, saved_text, text_of }
+import ./playing { ask_for, forge_save, laid, open_own_words, play, saved_text, taught, text_of }
 
 with test_tabs
 
@@ -192,6 +192,21 @@ test "two tabs both show what was last laid on a sheet, and neither undoes the o
     for tab in tabs { expect laid(tab) == (sheets.get(sheet_of(tab))?.0 else []) }
     if not tabs.any(is_in_story) { expect sheet_of(tabs[0]) == sheet_of(tabs[1]) }
   }
+}
+
+test "a saved game opens with its message, its words, each of its sheets and its heart" {
+  tab = open_tab("/")
+  forge_save(
+    tab,
+    `{"scene":null,"own_message":"TINA I'M YOURS","drafts":{"story:WING":"(W in G)","own:":"A","own:TINA I'M YOURS":"(T in A)"},"best":{"WING":"(W in G)"},"taught":["TINA","I'M"]}`,
+  )
+  tab.reload()
+  expect text_of(tab, ".message") == "TINA I'M YOURS" and laid(tab) == ["T in A"]
+  expect taught(tab) == "I'M | TINA"
+  tab.click("New message")
+  expect laid(tab) == ["A"]
+  tab.click("Message 1")
+  expect laid(tab) == ["W in G"] and prize(tab, 1) == "golden"
 }
 
 test "a heart that's written into the saved text has to be a solution" {

@@ -46,6 +46,9 @@ pub fn laid(tab: BrowserTab) -> List<Text> {
 
 pub fn text_of(tab: BrowserTab, selector: Str) -> Text { tab.texts(css(selector)).join(" | ") }
 
+// The code in Share's link.
+pub fn shared_code(tab: BrowserTab) -> Text { tab.value("Link").cut('=').1 else "" }
+
 // The address of a link of the older kind, which has no size at its front.
 pub fn unsized_link(contents: Str) -> Text { "/?riddle={unsized_code(contents)}" }
 

@@ -1,5 +1,5 @@
-import test_tabs { css, open_tab }
-import ../playing { laid, play, text_of }
+import test_tabs { BrowserTab, css, open_tab }
+import ../playing { ask_for, laid, open_own_words, play, text_of }
 
 with test_tabs
 
@@ -19,6 +19,34 @@ test "a hint marks what's hidden, and then an arrangement is shown" {
 
   tab.click("Message 10")
   expect tab.count(css("[data-hint]")) == 0 and tab.is_visible("Hint")
+}
+
+fn shown_arrangement(tab: BrowserTab) -> Text {
+  for button in ["Hint", "Show me"] { tab.click(button) }
+  text_of(tab, ".recipe")
+}
+
+test "Show me takes the first position that it can, and then groups from the left" {
+  (message, shown) = each(("Shining", "S (H in I) N G"), ("Longing", "((L on G) in G)"))
+  tab = open_own_words()
+  ask_for(tab, message)
+  expect shown_arrangement(tab) == shown
+}
+
+test "Show me groups from the left in the story too" {
+  tab = open_tab("/")
+  tab.click("Message 10")
+  expect shown_arrangement(tab) == "ewe R ((S on G) in M) Y heart"
+}
+
+test "Show me gives a shallower arrangement when the first would be too deep" {
+  (message, shown) = each(
+    ("Singing in winter", "S I N (((G in G) in W) in T) E R"),
+    ("Singing in longing", "((((S in G) in G) in L) on (G in G))"),
+  )
+  tab = open_own_words()
+  ask_for(tab, message)
+  expect shown_arrangement(tab) == shown
 }
 
 test "letters light up across words, for as far as they're right" {

@@ -3,7 +3,7 @@ import random
 import test_tabs { BrowserTab, css }
 import ../playing {
   accept_offer, ask_for, change_to, forge_save, forget, laid, open_own_words, play, saved_text,
-  taught, teach, text_of,
+  shared_code, taught, teach, text_of,
 }
 
 with test_tabs
@@ -374,4 +374,42 @@ test "a word that would spoil the old sheet stays refused, and the notice says t
   change_to(tab, "Be my happy happy aa")
   tab.click(accept_offer)
   expect text_of(tab, ".message") == "BE MY HAPPY HAPPY AA" and laid(tab).size == 13
+}
+
+test "forgetting a word leaves a change open, with its moves and both of its histories" {
+  set_time_limit(120s)
+  tab = open_own_words()
+  teach(tab, "JO")
+  ask_for(tab, "Be mine forever")
+  for button in ["Add bee", "Change message", "Add J", "Add O"] { tab.click(button) }
+  expect forget(tab, "JO") == ""
+  expect tab.is_visible(field) and laid(tab) == ["bee", "J", "O"]
+  expect text_of(tab, ".reading") == "BEEJO…"
+  tab.click("Undo")
+  expect laid(tab) == ["bee", "J"]
+  tab.click("Cancel")
+  expect laid(tab) == ["bee"] and tab.is_enabled("Undo") and taught(tab) == ""
+}
+
+test "New message in another tab drops a change, and its moves" {
+  (first, second) = (open_with("Be mine forever", "bee"), open_own_words())
+  first.click("Change message")
+  play(first, "J O")
+  second.click("New message")
+  expect not first.is_visible("Cancel") and laid(first).is_empty() and first.is_disabled("Undo")
+  expect text_of(first, "#tiles-left") == "16 of 16 tiles left"
+  ask_for(first, "Be mine forever")
+  expect laid(first) == ["bee"]
+}
+
+test "a change's tiles are read and shared, but get no verdict" {
+  tab = open_with("Be mine", "bee")
+  tab.click("Change message")
+  play(tab, "M E in")
+  expect text_of(tab, ".reading") == "“BE MINE”"
+  expect tab.count(css(".verdict")) == 0 and not tab.is_visible("Hint")
+  tab.click("Share")
+  expect shared_code(tab) == "27.YmVlIChNIGluIEUpOkJFIE1JTkU"
+  for button in ["Close", "Cancel"] { tab.click(button) }
+  expect laid(tab) == ["bee"] and tab.count(css(".verdict")) == 1 and tab.is_visible("Hint")
 }

@@ -1,7 +1,8 @@
 import codec
 import test_tabs { BrowserTab, css, open_tab, role }
 import ../playing {
-  ask_for, laid, open_own_words, open_phone, play, taught, teach, text_of, unsized_link,
+  accept_offer, ask_for, laid, open_own_words, open_phone, play, shared_code, taught, teach,
+  text_of, unsized_link,
 }
 import ../rules/helpers { happy_yes }
 
@@ -53,11 +54,9 @@ test "there's no link for gibberish, and a broken link is explained" {
   }
 }
 
-fn code_in(tab: BrowserTab) -> Text { tab.value("Link").cut('=').1 else "" }
-
 // All that the link holds, apart from its size.
 fn carried_by(tab: BrowserTab) -> Text {
-  (size, some(body)) = code_in(tab).cut('.') else panic("the link has no size")
+  (size, some(body)) = shared_code(tab).cut('.') else panic("the link has no size")
   expect size == "{body.size}"
   (codec.from_base64_exact(body, codec.base64_url_safe) else []).utf8_lossy()
 }
@@ -75,7 +74,7 @@ test "a link carries just the taught words that it says, and teaches the friend 
   friend = open_tab("/", browser: "friend")
   friend.click("Own words")
   teach(friend, "Sim")
-  friend.visit("/?riddle={code_in(tab)}")
+  friend.visit("/?riddle={shared_code(tab)}")
   expect not friend.screen().contains("SIMONE")
   friend.click("Ask Robin")
   expect text_of(friend, "dialog .reading, dialog .others b")
@@ -113,7 +112,7 @@ test "with no message, the sender chooses which reading is said first" {
   tab.type("Robin says this first", "WILL YOU MARRY ME")
   expect not tab.is_visible("Copied.")
 
-  friend = open_tab("/?riddle={code_in(tab)}", browser: "friend")
+  friend = open_tab("/?riddle={shared_code(tab)}", browser: "friend")
   friend.click("Ask Robin")
   expect text_of(friend, "dialog .reading") == "“WILL YOU MARRY ME”"
   expect text_of(friend, "dialog .others li") == "WILL EWE MARRY ME You'd have to ask the ewe."
@@ -141,7 +140,7 @@ test "a link opens as it was sent, and is damaged with any number of characters 
   ask_for(tab, message)
   play(tab, steps)
   tab.click("Share")
-  code = code_in(tab)
+  code = shared_code(tab)
 
   friend = open_tab("/?riddle={code}", browser: "friend")
   friend.click("Ask Robin")
@@ -150,6 +149,27 @@ test "a link opens as it was sent, and is damaged with any number of characters 
     friend.visit("/?riddle={code[..size]}")
     expect friend.has_text(css("dialog"), damaged)
   }
+}
+
+test "a link with a taught word opens with its size or without, but not with a character more" {
+  set_time_limit(120s)
+  body = "VElOQTtiZWUgKE0gaW4gRSkgKFQgaW4gQSk6QkUgTUlORSBUSU5B"
+  tab = open_own_words()
+  ask_for(tab, "Be mine, Tina")
+  tab.click(accept_offer)
+  play(tab, "bee M E in T A in")
+  tab.click("Share")
+  expect shared_code(tab) == "52.{body}"
+
+  friend = open_tab("/", browser: "friend")
+  for code in ["52.{body}", body] {
+    friend.visit("/?riddle={code}")
+    friend.click("Ask Robin")
+    expect text_of(friend, "dialog .reading") == "“BE MINE TINA”"
+  }
+
+  friend.visit("/?riddle=52.{body}A")
+  expect friend.has_text(css("dialog"), damaged)
 }
 
 const already_sent = "/?riddle=VyBJIEwgTCBld2UgTSBBIFIgUiBZIE0gRTpXSUxMIFlPVSBNQVJSWSBNRQ"

@@ -107,6 +107,15 @@ test "every unknown word is shown, and an apostrophe is shown but not spelled" {
   expect tab.texts(css(".others b")) == ["TIN A I'M YOURS", "TINA I MY OURS", "TIN A I MY OURS"]
 }
 
+test "a closing quote is an apostrophe, but an opening quote splits a word" {
+  tab = open_own_words()
+  ask_for(tab, "I’m yours")
+  expect text_of(tab, ".problem") == "Robin doesn't know “I'M”."
+  ask_for(tab, "I‘m yours")
+  expect text_of(tab, ".problem")
+    == "Robin doesn't know “M”. “M” is too short. A word has at least 2 letters."
+}
+
 test "a message that would still be refused says why, and teaches nothing" {
   tab = open_own_words()
   ask_for(tab, "Make me the happiest man alive")
