@@ -8,7 +8,7 @@ import ./rules/speech { speech }
 import ./steady
 import ./views/bubble { Bubble }
 import ./views/drag { DragLayer }
-import ./views/line { Sheet }
+import ./views/sheet { Sheet }
 import ./views/masthead { Masthead }
 import ./views/riddles { ReceivedRiddle }
 import ./views/task { OwnWordsCard, SceneCard }

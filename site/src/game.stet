@@ -7,7 +7,6 @@ import ./rules/pieces { Piece }
 import ./rules/progress { Opening, Progress, own_prefix, puzzle_for }
 import ./rules/puzzle { Puzzle }
 import ./rules/story { scenes }
-import ./rules/vocabulary { built_in }
 
 live saved = storage.slot("proposal-in-pieces", Progress(), on.outside_change: bench.catch_up())
 
