@@ -4,8 +4,8 @@ import ./bench
 import ./rules/album { Album }
 import ./rules/board { Board, max_tiles }
 import ./rules/pieces { Piece }
-import ./rules/progress { Opening, Progress, own_prefix, puzzle_for }
-import ./rules/puzzle { Puzzle }
+import ./rules/progress { Opening, Progress, own_prefix }
+import ./rules/puzzle { Puzzle, puzzle_for }
 import ./rules/story { scenes }
 
 live saved = storage.slot("proposal-in-pieces", Progress(), on.outside_change: bench.catch_up())

@@ -1,5 +1,6 @@
 // An arrangement that the suitor can afford, and that Robin can read out in full.
 import ./moves { Move, after_move }
+import ./notation { line_text }
 import ./pieces { Piece, line_cost, tile_count }
 import ./reading { count_readings, readings }
 import ./spelling { piece_spelling_count, spelling_count, spellings }
@@ -74,6 +75,19 @@ pub fn Board.of(line: [Piece], allowance: Allowance, vocabulary: Vocabulary = bu
   if tangle(line, vocabulary) is some(refusal) { fail refusal }
 
   Board { line, allowance, vocabulary: copy vocabulary }
+}
+
+// The board that some text describes, if it's one that a player could have made.
+pub fn load_board(text: Str, allowance: Allowance, vocabulary: Vocabulary) -> Board? {
+  claim if result is some(board) {
+    board.allowance == allowance and identical(board.vocabulary, vocabulary)
+  }
+
+  claim every line: List<Piece> {
+    if text == line_text(line) and may_lay(line, allowance, vocabulary) { result?.line == line }
+  }
+
+  Board.of(try notation.parse(text), allowance, vocabulary) catch _ { return none }
 }
 
 pub fn Board.tiles_used(self) -> Int { tile_count(@line) }

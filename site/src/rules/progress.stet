@@ -1,10 +1,10 @@
 // What's kept between visits. Arrangements are kept as text, and are checked again when they're
 // read, so nothing that's saved can break a rule or win a heart that it hasn't earned.
 import json { Json }
-import ./board { Allowance, Board, max_tiles, may_lay }
+import ./board { Allowance, Board, load_board, max_tiles, may_lay }
 import ./notation { line_text }
 import ./pieces { Piece, line_cost, tile_count }
-import ./puzzle { Puzzle, words_of }
+import ./puzzle { Puzzle, puzzle_for }
 import ./reading { count_readings, fewer_readings, is_reading }
 import ./vocabulary { Vocabulary, built_in, forgetting_is_within, sentences_differ }
 
@@ -62,19 +62,6 @@ pub fn prize_for(puzzle: Puzzle, line: [Piece]) -> Prize {
   if tile_count(line) <= puzzle.fewest_tiles() { :golden } else { :heart }
 }
 
-// The board that some text describes, if it's one that a player could have made.
-pub fn load_board(text: Str, allowance: Allowance, vocabulary: Vocabulary) -> Board? {
-  claim if result is some(board) {
-    board.allowance == allowance and identical(board.vocabulary, vocabulary)
-  }
-
-  claim every line: List<Piece> {
-    if text == line_text(line) and may_lay(line, allowance, vocabulary) { result?.line == line }
-  }
-
-  Board.of(try notation.parse(text), allowance, vocabulary) catch _ { return none }
-}
-
 // The name of an Own words sheet is this, and then its message.
 pub const own_prefix = "own:"
 
@@ -111,10 +98,6 @@ pub fn Progress.keep_draft(edit self, sheet: Str, line: [Piece]) {
   }
 
   @drafts[sheet] = notation.write(line)
-}
-
-pub fn puzzle_for(typed: Str, vocabulary: Vocabulary) -> Puzzle? {
-  Puzzle(words_of(typed), vocabulary: vocabulary) catch _ { return none }
 }
 
 // What a change to the taught words would spoil. A sheet is named by its message, which may be

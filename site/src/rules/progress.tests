@@ -1,5 +1,5 @@
 import ./helpers { line, made_up_words }
-import ./puzzle { Unspellable }
+import ./puzzle { Unspellable, words_of }
 import ./vocabulary { Unteachable }
 
 fn on_board(text: Str) -> Board {

@@ -78,6 +78,11 @@ pub fn Puzzle.new(message: [Text], spare: Size = 0, vocabulary: Vocabulary = bui
   Puzzle { message, vocabulary, allowance: fewest + spare, known: known.line, parts }
 }
 
+// The puzzle for some typed text, unless it would be refused.
+pub fn puzzle_for(typed: Str, vocabulary: Vocabulary) -> Puzzle? {
+  Puzzle(words_of(typed), vocabulary: vocabulary) catch _ { return none }
+}
+
 pub fn Puzzle.text(self) -> Text { @message.join(" ") }
 
 pub fn Puzzle.letter_count(self) -> Int { @message.sum(word => letters_in(word).size) }

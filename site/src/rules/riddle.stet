@@ -1,10 +1,9 @@
 // An arrangement that's sent to a friend in a link.
 import codec
-import ./board { Board, max_tiles, may_lay }
+import ./board { Board, load_board, max_tiles, may_lay }
 import ./notation
 import ./pieces { Piece }
-import ./progress { load_board, puzzle_for }
-import ./puzzle { words_of }
+import ./puzzle { puzzle_for, words_of }
 import ./reading { Words, is_reading, readings }
 import ./story { scenes }
 import ./vocabulary { Vocabulary, built_in }
