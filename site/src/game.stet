@@ -4,8 +4,9 @@ import ./bench
 import ./rules/album { Album }
 import ./rules/board { Board, max_tiles }
 import ./rules/pieces { Piece }
-import ./rules/progress { Opening, Progress, own_prefix }
+import ./rules/progress { Opening, Progress }
 import ./rules/puzzle { Puzzle, puzzle_for }
+import ./rules/sheet_names
 import ./rules/story { scenes }
 
 live saved = storage.slot("proposal-in-pieces", Progress(), on.outside_change: bench.catch_up())
@@ -26,8 +27,11 @@ pub live puzzle: Puzzle? = if @scene is none { @own_puzzle } else { @story_puzzl
 pub live message: List<Text> = @puzzle?.message else []
 pub live prizes = @story_puzzles.map(each => @saved.value.prize(each))
 
-// A player's message may be one of the story's too, and it has a sheet of its own even then.
-pub live sheet_name = "{if @scene is none { own_prefix } else { "story:" }}{@message.join(" ")}"
+pub live sheet_name = if @scene is none {
+  sheet_names.own(@message.join(" "))
+} else {
+  sheet_names.story(@message.join(" "))
+}
 
 pub fn cancel_change() {
   bench.end_change()

@@ -6,6 +6,7 @@ import ./notation { line_text }
 import ./pieces { Piece, line_cost, tile_count }
 import ./puzzle { Puzzle, puzzle_for }
 import ./reading { count_readings, fewer_readings, is_reading }
+import ./sheet_names
 import ./vocabulary { Vocabulary, built_in, forgetting_is_within, sentences_differ }
 
 pub type Progress {
@@ -62,14 +63,11 @@ pub fn prize_for(puzzle: Puzzle, line: [Piece]) -> Prize {
   if tile_count(line) <= puzzle.fewest_tiles() { :golden } else { :heart }
 }
 
-// The name of an Own words sheet is this, and then its message.
-pub const own_prefix = "own:"
-
 pub fn Progress.vocabulary(self) -> Vocabulary { Vocabulary.of(@taught) }
 
 // The story uses only built-in words.
 pub fn Progress.vocabulary_for(self, sheet: Str) -> Vocabulary {
-  if sheet.starts_with(own_prefix) { @vocabulary() } else { built_in }
+  if sheet_names.own_message(sheet) is not none { @vocabulary() } else { built_in }
 }
 
 pub fn Progress.draft(self, sheet: Str, allowance: Allowance) -> Board {
@@ -155,7 +153,7 @@ pub fn Progress.teach(edit self, words: [Text], moved: [Piece] = []) {
     invariant every done, kept in @drafts {
       every line: List<Piece> {
         if not _rest.has(done)
-            and done.starts_with(own_prefix)
+            and done.starts_with("own:")
             and kept == line_text(line)
             and may_lay(line, 16, known) {
           line.is_empty() or may_lay(line, 16, wider)
@@ -163,7 +161,7 @@ pub fn Progress.teach(edit self, words: [Text], moved: [Piece] = []) {
       }
     }
 
-    message = sheet.strip_prefix(own_prefix) else continue
+    message = sheet_names.own_message(sheet) else continue
     if load_board(text, max_tiles, wider) is none
         and load_board(text, max_tiles, known) is not none {
       fail Obstacle.sheet(message)
@@ -247,7 +245,7 @@ pub fn Progress.change_message(
 
   var next = self
   allowance = next.teach_message(message).allowance
-  (old_sheet, new_sheet) = (own_prefix + from.text(), own_prefix + next.own_message)
+  (old_sheet, new_sheet) = (sheet_names.own(from.text()), sheet_names.own(next.own_message))
 
   opening = if new_sheet == old_sheet {
     Opening.same_sheet
