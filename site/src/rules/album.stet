@@ -1,6 +1,7 @@
 // The story so far, in the player's own arrangements.
 import ./pieces { Piece, tile_count }
-import ./progress { Prize, Progress, prize_for }
+import ./prize { Prize, prize_for }
+import ./progress { Progress }
 import ./story { scenes }
 
 pub data Entry { key scene_index: Int, message: Text, line: List<Piece>, prize: Prize }

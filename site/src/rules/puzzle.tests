@@ -1,7 +1,7 @@
 import ./board { Refusal }
 import ./helpers { lay_and_group, line }
 import ./pieces { Position, join }
-import ./progress { prize_for }
+import ./prize { prize_for }
 import ./story { scenes }
 import ./vocabulary { all_words }
 

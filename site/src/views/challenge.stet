@@ -3,7 +3,7 @@ import ../art/picture { Strip }
 import ../bench
 import ../rules/hearing { letters_spelled }
 import ../rules/notation
-import ../rules/progress { Prize }
+import ../rules/prize { Prize }
 import ../rules/puzzle { Puzzle }
 import ../rules/vocabulary { letters_in }
 import ./panel { Panel }

@@ -3,7 +3,8 @@ import icons { Icon }
 import ../bench
 import ../game
 import ../rules/board { max_tiles }
-import ../rules/progress { Obstacle, Overfull, prize_for }
+import ../rules/prize { prize_for }
+import ../rules/progress { Obstacle, Overfull }
 import ../rules/puzzle { Unspellable, words_of }
 import ../rules/reading { Words }
 import ../rules/story { Scene, scenes }
