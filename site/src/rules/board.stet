@@ -77,6 +77,11 @@ pub fn Board.of(line: [Piece], allowance: Allowance, vocabulary: Vocabulary = bu
   Board { line, allowance, vocabulary: copy vocabulary }
 }
 
+// As `Board.of`, for a caller that doesn't need to know why a line is refused.
+pub fn board_for(line: [Piece], allowance: Allowance, vocabulary: Vocabulary) -> Board? {
+  Board.of(line, allowance, vocabulary) catch _ { return none }
+}
+
 // The board that some text describes, if it's one that a player could have made.
 pub fn load_board(text: Str, allowance: Allowance, vocabulary: Vocabulary) -> Board? {
   claim if result is some(board) {
@@ -87,7 +92,7 @@ pub fn load_board(text: Str, allowance: Allowance, vocabulary: Vocabulary) -> Bo
     if text == line_text(line) and may_lay(line, allowance, vocabulary) { result?.line == line }
   }
 
-  Board.of(try notation.parse(text), allowance, vocabulary) catch _ { return none }
+  board_for(try notation.parse(text), allowance, vocabulary)
 }
 
 pub fn Board.tiles_used(self) -> Int { tile_count(@line) }

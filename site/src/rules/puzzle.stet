@@ -1,11 +1,11 @@
 // A message to spell. A Puzzle can't be made without an arrangement that solves it.
 import unicode
-import ./board { Allowance, Board, is_shallow, max_tiles, may_lay }
+import ./board { Allowance, Board, board_for, is_shallow, max_tiles, may_lay }
+import ./parts { Part, arrange, arrange_shallow, count_tiles }
 import ./pieces { Piece, line_cost, tile_count }
 import ./reading { Words, is_reading, letters_are_joined, readings }
 import ./runs { line_spells_a_run }
-import ./solver { Part, count_tiles }
-import ./untangling { arrange_shallow, simplest_parts }
+import ./solver { cheapest_run }
 import ./vocabulary { Vocabulary, built_in, letters_in }
 
 pub type Puzzle {
@@ -47,35 +47,41 @@ pub fn Puzzle.new(message: [Text], spare: Size = 0, vocabulary: Vocabulary = bui
   }
 
   letters = letters_in(message.join(""))
-  simplest = simplest_parts(letters) else fail Unspellable.blank
+  shallow = cheapest_run(letters, :shallow) else fail Unspellable.blank
   prove every line: List<Piece> {
     if is_reading(line, message, vocabulary) and is_shallow(line) {
-      count_tiles(simplest) <= line_cost(line)
+      count_tiles(shallow) <= line_cost(line)
     }
   } by {
     letters_are_joined(message)
     if line.size > 0 { line_spells_a_run(line, letters) }
   }
 
-  fewest = count_tiles(simplest)
+  fewest = count_tiles(shallow)
   if fewest + spare > max_tiles { fail Unspellable.too_long }
 
-  // The solver's arrangement is preferred, since it reaches for a position before it spells one
-  // out.
-  var parts = solver.cheapest_parts(letters) else panic("the solver found nothing")
-  known = Board.of(solver.arrange(parts), fewest, vocabulary) catch _ {
-    parts = simplest
-    Board.of(arrange_shallow(parts), fewest, vocabulary) catch reason {
-      if reason is not :too_many_readings { panic("the simplest arrangement doesn't fit") }
-      fail Unspellable.too_tangled
-    }
-  }
-
+  (parts, known) = first_that_fits(letters, shallow, vocabulary)
   if not readings(known.line, vocabulary).has(message) {
     panic("the solver's arrangement says something else")
   }
 
   Puzzle { message, vocabulary, allowance: fewest + spare, known: known.line, parts }
+}
+
+// Tries two runs and gives the first that fits a sheet, with its arrangement. The shallow run sets
+// the number of tiles, but the one at any depth is the better hint, since it reaches for a position
+// first. If that one has fewer tiles, it's too deep, so whichever fits has just that number.
+fn first_that_fits(letters: Str, shallow: [Part], vocabulary: Vocabulary) -> (List<Part>, Board) {
+  fewest = count_tiles(shallow)
+  preferred = cheapest_run(letters, :any_depth) else panic("the solver found nothing")
+  if board_for(arrange(preferred), fewest, vocabulary) is some(board) { return (preferred, board) }
+
+  fallback = Board.of(arrange_shallow(shallow), fewest, vocabulary) catch reason {
+    if reason is not :too_many_readings { panic("the shallow arrangement doesn't fit") }
+    fail Unspellable.too_tangled
+  }
+
+  (shallow, fallback)
 }
 
 // The puzzle for some typed text, unless it would be refused.

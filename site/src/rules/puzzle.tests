@@ -169,8 +169,8 @@ test "whatever a sheet says with the fewest tiles can be made a puzzle" (steps: 
   }
 
   for message in readings(board.line).first_items(4) {
-    cheapest = solver.cheapest_parts(message.join("")) else panic("nothing was found")
-    if solver.count_tiles(cheapest) < board.tiles_used() { continue }
+    cheapest = cheapest_run(message.join(""), :any_depth) else panic("nothing was found")
+    if count_tiles(cheapest) < board.tiles_used() { continue }
 
     puzzle = Puzzle(message)
     expect puzzle.fewest_tiles() == board.tiles_used()
@@ -180,7 +180,8 @@ test "whatever a sheet says with the fewest tiles can be made a puzzle" (steps: 
 
 // This is the one reason that README.md gives for refusing a message of up to sixteen tiles.
 fn expect_too_many_readings(message: [Text]) {
-  tried = arrange_shallow(simplest_parts(message.join("")) else panic("nothing was found"))
+  run = cheapest_run(message.join(""), :shallow) else panic("nothing was found")
+  tried = arrange_shallow(run)
   expect readings(tried).has(message)
   expect Board.of(tried, 16) fails Refusal.too_many_readings
 }

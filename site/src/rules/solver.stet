@@ -1,91 +1,160 @@
-// The first try at a puzzle's arrangement, which takes as few tiles as possible, however deep that
-// makes it. The Puzzle checks that it fits, and that it spells the message.
-import ./pieces { Piece, Position, join, line_cost }
-import ./runs { is_name }
-import ./tiles { Tile, all_tiles }
+// Finds the fewest tiles that spell some letters. That nothing shallow enough takes fewer is proved
+// here, with the help of runs.stet. That the tiles fit, and spell the letters, is checked by the
+// Puzzle.
+import ./board { max_nesting }
+import ./parts { Part, count_tiles, tiles_at }
+import ./pieces { Position }
+import ./runs { can_finish, depth_after, is_run, run_starts_with_a_name }
 
-pub type Role = tile(Tile) | position(Position)
+// Hints and Show me give what's found, so a player can see how each search settles a tie.
+pub type Search =
+  // Takes no notice of how deep a tile is. In a tie, it reaches for a position before it spells one
+  // out.
+  | any_depth
+  // Has no more INs in a row than a sheet can nest. In a tie, it takes the run with the fewest
+  // spellings, and then it spells a position out before it reaches for one.
+  | shallow
 
-// A stretch of the message, and what spells it.
-pub data Part { letters: Text, role: Role }
+// endings[(at, depth)] spells the letters from `at` on, where `depth` INs in a row came before. A
+// search at any depth doesn't count them, so its depth is always 0.
+type Endings = Map<(Int, Int), List<Part>>
 
-// Any spelling is a run of tiles' names, with at most one position between each two. So this looks
-// for the run that has the fewest tiles, working back from the end.
-pub fn cheapest_parts(letters: Str) -> List<Part>? {
-  // endings[at] spells the letters from `at` on, and begins with a tile.
-  var endings: List<List<Part>?> = List.filled(letters.size + 1, none)
+// The run with the fewest tiles, found by working back from the end of the letters.
+pub fn cheapest_run(letters: Str, search: Search) -> List<Part>? {
+  claim if search is :shallow { is_cheapest(result, letters, 0) }
+  claim if letters.is_empty() { result is none }
+
+  deepest = if search is :shallow { max_nesting } else { 0 }
+  var endings = Endings()
   for at in reverse 0..letters.size {
-    runs = tiles_at(letters.bytes[at..])
-      .flat_map(first => { runs_after(first, letters, at + first.letters.size, endings) })
+    invariant if search is :shallow { is_solved_from(at + 1, letters, endings) }
 
-    endings[at] = runs.min_by(parts => count_tiles(parts))
-  }
+    firsts = tiles_at(letters.bytes[at..])
+    for depth in 0..=deepest {
+      invariant if search is :shallow { is_solved_from(at + 1, letters, endings) }
+      invariant every done in 0..depth {
+        if search is :shallow {
+          is_cheapest(endings.get((at, done)), letters.bytes[at..], done)
+        }
+      }
 
-  endings[0]
-}
-
-// The best run for each way to go on from the tile `first`, whose name stops at `end`.
-fn runs_after(first: Part, letters: Str, end: Int, endings: [List<Part>?]) -> List<List<Part>> {
-  var runs = List<List<Part>>()
-  for position in Position.all {
-    if letters.bytes[end..].starts_with(position.word)
-        and endings[end + position.word.size] is some(rest) {
-      runs.push([first, Part { letters: position.word, role: :position(position) }] + rest)
+      runs = runs_from(firsts, letters, at, depth, endings, search)
+      if runs.min_by(run => price(run, search)) is some(run) { endings[(at, depth)] = run }
     }
   }
 
-  if endings[end] is some(rest) { runs.push([first] + rest) }
-  if end == letters.size { runs.push([first]) }
+  endings.get((0, 0))
+}
+
+// The lowest price wins. Among equals the first does, so the order of the runs matters too.
+fn price(run: [Part], search: Search) -> (Int, Int) {
+  (count_tiles(run), if search is :shallow { run.count(has_two_readings) } else { 0 })
+}
+
+fn has_two_readings(part: Part) -> Bool {
+  match part.role {
+    :tile(tile) => tile.names().size > 1
+    :position(position) => position is not :inside
+  }
+}
+
+// A cheapest run is a name, a joint and a cheapest run of what's left, which is known by now.
+fn runs_from(
+  firsts: [Part],
+  letters: Str,
+  at: Int,
+  depth: Int,
+  endings: Endings,
+  search: Search,
+) -> List<List<Part>> {
+  proved require 0 <= at < letters.size and 0 <= depth <= 3
+  proved require firsts == tiles_at(letters.bytes[at..])
+  proved require if search is :shallow { is_solved_from(at + 1, letters, endings) }
+  claim every tiles in 1..=letters.size {
+    if search is :shallow and is_run(letters.bytes[at..], tiles, depth) {
+      has_within(result, tiles)
+    }
+  } by {
+    run_starts_with_a_name(letters.bytes[at..], tiles, depth)
+  }
+
+  var runs = List<List<Part>>()
+  for index, first in firsts {
+    invariant every tiles in 1..=letters.size {
+      every earlier in firsts[..index] {
+        if search is :shallow
+            and can_finish(letters.bytes[at + earlier.letters.size..], tiles - 1, depth) {
+          has_within(runs, tiles)
+        }
+      }
+    }
+
+    runs.append(runs_after(first, letters, at + first.letters.size, depth, endings, search))
+  }
 
   runs
 }
 
-// The tiles that `letters` could begin with.
-pub fn tiles_at(letters: [u8]) -> List<Part> {
-  claim every part in result {
-    part.role is :tile(_) and 1 <= part.letters.size <= letters.size
-  }
-
-  claim every end in 0..=letters.size {
-    if is_name(letters[..end]) {
-      any part in result { part.letters.size == end }
+// The best run for each way to go on from the tile `first`, whose name stops at `end`. The one that
+// should win a tie comes first.
+fn runs_after(
+  first: Part,
+  letters: Str,
+  end: Int,
+  depth: Int,
+  endings: Endings,
+  search: Search,
+) -> List<List<Part>> {
+  proved require first.role is :tile(_) and 0 <= end <= letters.size and 0 <= depth <= 3
+  proved require if search is :shallow { is_solved_from(end, letters, endings) }
+  claim every tiles in 1..=letters.size {
+    if search is :shallow and can_finish(letters.bytes[end..], tiles - 1, depth) {
+      has_within(result, tiles)
     }
   }
 
-  parts = all_tiles.flat_map(tile => names_at(letters, tile))
-  prove every tile: Tile {
-    all_tiles.has(tile) and every name in tile.names() {
-      if letters.starts_with(name) { parts.has(Part { letters: name, role: :tile(tile) }) }
+  if end == letters.size { return [[first]] }
+
+  var apart = List<List<Part>>(), grouped = List<List<Part>>()
+  if endings.get((end, 0)) is some(rest) { apart.push([first] + rest) }
+
+  for index, position in Position.all {
+    invariant every earlier in Position.all[..index] {
+      if search is :shallow
+          and letters.bytes[end..].starts_with(earlier.word)
+          and endings.get((end + earlier.word.size, depth_after(earlier.word, depth)))
+            is some(rest) {
+        has_within(grouped, count_tiles(rest) + 1)
+      }
+    }
+
+    next_depth = if search is :shallow and position is :inside { depth + 1 } else { 0 }
+    if letters.bytes[end..].starts_with(position.word)
+        and endings.get((end + position.word.size, next_depth)) is some(rest) {
+      grouped.push([first, Part { letters: position.word, role: :position(position) }] + rest)
     }
   }
 
-  parts
+  match search {
+    :any_depth => grouped + apart
+    :shallow => apart + grouped
+  }
 }
 
-fn names_at(letters: [u8], tile: Tile) -> List<Part> {
-  claim every name in tile.names() {
-    if letters.starts_with(name) { result.has(Part { letters: name, role: :tile(tile) }) }
+// No run spells the letters with fewer tiles than these parts, and if there are none, no run does.
+pub spec fn is_cheapest(found: List<Part>?, letters: [u8], depth: Int) -> Bool {
+  every tiles in 1..=letters.size {
+    if is_run(letters, tiles, depth) { found is some(parts) and count_tiles(parts) <= tiles }
   }
-
-  names = tile.names().filter(name => letters.starts_with(name))
-  names.map(name => Part { letters: name, role: :tile(tile) })
 }
 
-pub fn count_tiles(parts: [Part]) -> Int { parts.count(part => part.role is :tile(_)) }
-
-// Lays the parts out, so that each position groups the piece before it with the tile after it.
-pub fn arrange(parts: [Part]) -> List<Piece> {
-  claim line_cost(result) == count_tiles(parts)
-
-  var line = List<Piece>()
-  for at, part in parts {
-    :tile(tile) = part.role else continue
-    if at > 0 and parts[at - 1].role is :position(position) and line.pop() is some(subject) {
-      line.push(join(subject, position, :single(tile)))
-    } else {
-      line.push(:single(tile))
-    }
+spec fn is_solved_from(start: Int, letters: [u8], endings: Endings) -> Bool {
+  every at in max(start, 0)..=letters.size {
+    every depth in 0..=3 { is_cheapest(endings.get((at, depth)), letters[at..], depth) }
   }
+}
 
-  line
+// One of the runs takes no more than this many tiles.
+spec fn has_within(runs: [List<Part>], tiles: Int) -> Bool {
+  any run in runs { count_tiles(run) <= tiles }
 }

@@ -1,11 +1,13 @@
 import ./board { Board }
 import ./helpers { lay_and_group, line }
 import ./notation
-import ./pieces { tile_count }
+import ./parts { arrange }
+import ./pieces { Piece, join, tile_count }
 import ./spelling { spellings }
+import ./tiles { Tile }
 
-fn solve(letters: Str) -> Text? {
-  cheapest_parts(letters).map(parts => notation.write(arrange(parts)))
+fn solve(letters: Str, search: Search = :any_depth) -> Text? {
+  cheapest_run(letters, search).map(parts => notation.write(arrange(parts)))
 }
 
 test "positions, drawings and nesting are all used" {
@@ -23,6 +25,18 @@ test "a position needs a tile on each side" {
 
 test "the longest name isn't always the best start" { expect solve("LOVERS") == "(L over S)" }
 
+test "each search settles a tie in its own way" {
+  expect solve("SHINING") == "S (H in I) N G"
+  expect solve("SHINING", search: :shallow) == "S H I (N in G)"
+  expect solve("ONIONINA") == "O N (I on I) N A"
+  expect solve("ONIONINA", search: :shallow) == "O N I O (N in A)"
+}
+
+test "only the shallow search pays to keep a tile out of a fourth" {
+  expect solve("AINAINAINAINA") == "((((A in A) in A) in A) in A)"
+  expect solve("AINAINAINAINA", search: :shallow) == "A I N (((A in A) in A) in A)"
+}
+
 test "only capital letters can be spelled" {
   expect solve("") is none
   expect solve("NO!") is none
@@ -31,7 +45,7 @@ test "only capital letters can be spelled" {
 
 // The solver spells whatever `given` does, with no more tiles.
 fn expect_no_dearer(given: [Piece], letters: Str) {
-  found = arrange(cheapest_parts(letters) else panic("nothing was found"))
+  found = arrange(cheapest_run(letters, :any_depth) else panic("nothing was found"))
   expect tile_count(found) <= tile_count(given)
   expect spellings(found).has(letters)
 }
