@@ -1,11 +1,11 @@
 // An arrangement that's sent to a friend in a link.
-import codec
-import ./board { Board, load_board, max_tiles, may_lay }
+import ./board { load_board, max_tiles, may_lay }
+import ./link
 import ./notation
+import ./old_links
 import ./pieces { Piece }
-import ./puzzle { puzzle_for, words_of }
+import ./puzzle { words_of }
 import ./reading { Words, is_reading, readings }
-import ./story { scenes }
 import ./vocabulary { Vocabulary, built_in }
 
 // The message is what the sender meant. It only decides which of the readings is said first.
@@ -38,8 +38,6 @@ pub fn Riddle.new(line: [Piece], message: [Text], vocabulary: Vocabulary = built
   }
 }
 
-// The body is "WORDS;arrangement:MESSAGE", in base64 so that the link doesn't give the answer away.
-// Its size goes before it, where a cut can't take it.
 pub fn Riddle.code(self) -> Text {
   // Wherever it's cut short, it's called damaged.
   claim every cut: Text {
@@ -48,66 +46,42 @@ pub fn Riddle.code(self) -> Text {
     }
   }
 
-  taught = if @vocabulary.taught.is_empty() { "" } else { "{@vocabulary.taught.join(" ")};" }
-  with_size(codec.base64_url("{taught}{notation.write(@line)}:{@message.join(" ")}"))
+  link.write(link.Contents {
+    taught: @vocabulary.taught,
+    arrangement: notation.write(@line),
+    message: @message.join(" "),
+  })
 }
 
-fn with_size(body: Str) -> Text {
-  claim body_of(result) == body
-  claim every code: Text {
-    if code.size < result.size and result.starts_with(code) { body_of(code) is none }
-  }
-
-  "{body.size}.{body}"
-}
-
-// This is none if the body isn't as long as the code says. Older links have only the body, which
-// never begins with a digit.
-fn body_of(code: Str) -> Str? {
-  if not (try code.bytes.first()).is_digit() { return code }
-
-  (size, some(body)) = code.cut('.') else return none
-  if size.to_int() == body.size { body } else { none }
-}
-
+// The riddle in a link's code, or none if the link is damaged.
 pub fn decode(code: Str) -> Riddle? {
   // Whatever the link says, its readings are few enough to be shown.
   claim if result is some(riddle) { may_lay(riddle.line, 16, riddle.vocabulary) }
-  claim if body_of(code) is none { result is none }
 
-  bytes = try codec.from_base64_exact(try body_of(code), codec.base64_url_safe)
-  (front, message) = (try bytes.utf8()).cut(':')
-  (taught, arrangement) = if front.cut(';') is (words, some(rest)) {
-    (words, rest)
-  } else {
-    ("", front)
-  }
+  contents = try link.read(code)
+  board = try load_board(contents.arrangement, max_tiles, try learn(contents.taught))
+  if board.line.is_empty() { return none }
 
+  riddle = Riddle(board.line, words_of(contents.message), board.vocabulary)
+
+  // A message that the tiles don't say has been cut short, unless an old link explains it.
+  is_said = riddle.message.join(" ") == contents.message
+  if not is_said and not old_links.could_be_first_link(contents.message, board) { return none }
+
+  // Share never sends a word that's in none of the readings.
+  if riddle.vocabulary.taught != board.vocabulary.taught { return none }
+
+  // The two vocabularies are now equal. The limits were checked with the board's, so the claim
+  // above can be proved of that one.
+  Riddle { ..riddle, vocabulary: board.vocabulary }
+}
+
+// Unlike `Vocabulary.of`, this gives none if any of the words can't be taught.
+fn learn(words: [Text]) -> Vocabulary? {
   var vocabulary = built_in
-  for word in taught.words() {
+  for word in words {
     vocabulary.teach(word) catch _ { return none }
   }
 
-  board = try load_board(arrangement, max_tiles, vocabulary)
-  if board.line.is_empty() { return none }
-
-  meant = try message
-  riddle = Riddle(board.line, words_of(meant), vocabulary)
-  if riddle.message.join(" ") != meant and not could_be_unsaid(meant, board) { return none }
-
-  if riddle.vocabulary.taught == vocabulary.taught { Riddle { ..riddle, vocabulary } } else { none }
-}
-
-// The form's limit when the first links were made.
-const max_unsaid_size = 120
-
-// A message that the tiles don't say has been cut short, unless it's from one of the first links.
-// Those had no taught words, and carried whichever puzzle was open.
-fn could_be_unsaid(message: Str, board: Board) -> Bool {
-  if not board.vocabulary.taught.is_empty() or message.size > max_unsaid_size { return false }
-
-  spare = scenes.first_where(scene => scene.message == message)?.spare else 0
-  puzzle_for(message, built_in) is some(puzzle)
-    and puzzle.text() == message
-    and board.tiles_used() <= puzzle.allowance + spare
+  vocabulary
 }

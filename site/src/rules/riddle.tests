@@ -1,10 +1,18 @@
 import ./helpers { line, made_up_words, most_readings, unsized_code, wordy_line, wordy_vocabulary }
 import ./speech { speech }
+import ./story { scenes }
 
 test "a riddle reads back from its code" {
   for message in ["", "be mine"] {
     riddle = Riddle(line("bee (M in E)"), words_of(message))
     expect decode(riddle.code()) == riddle
+  }
+}
+
+test "a link's contents read back as they were written, with taught words or without" {
+  for taught in [List<Text>(), ["JO", "I'M"]] {
+    contents = link.Contents { taught, arrangement: "J O (I on M)", message: "JO I'M" }
+    expect link.read(link.write(contents)) == contents
   }
 }
 
@@ -21,7 +29,7 @@ test "one of the first links opens with any tiles that its puzzle allowed, and n
 }
 
 // Each link's tiles and message, and what a cut can leave of the message and still be a whole link.
-const old_links: List<(Text, Text, List<Text>)> = [
+const unsized_links: List<(Text, Text, List<Text>)> = [
   ("W I L L ewe M A R R Y M E", "WILL YOU MARRY ME", [""]),
   ("I heart ewe", "I LOVE YOU", [""]),
   ("JO TINA;J O (T in A)", "JO TINA", [""]),
@@ -33,7 +41,7 @@ const old_links: List<(Text, Text, List<Text>)> = [
 ]
 
 test "an old link that's cut short is damaged, unless Share could have made what's left" {
-  for (tiles, message, whole) in old_links {
+  for (tiles, message, whole) in unsized_links {
     code = unsized_code("{tiles}:{message}")
     expect decode(code) is not none
     for size in 0..code.size {
