@@ -1,5 +1,6 @@
 // The arrangement that's being worked on, with its selection and its history.
 import extra/undo
+import ./change
 import ./game
 import ./rules/board { Board, Refusal, max_tiles }
 import ./rules/moves { Move }
@@ -9,20 +10,15 @@ import ./rules/vocabulary { Vocabulary }
 
 data Work { sheet_name: Text, board: Board, focus: Int }
 
-var work = resumed()
+var work = resumed(game.draft())
 var history = undo.History<Work>.new()
-
-// While the open message is being changed, its own sheet and history are put aside here. The moves
-// that are made meanwhile belong to the change, and aren't saved.
-data Aside { work: Work, history: undo.History<Work> }
-
-var aside: Aside? = none
 
 // Why the latest move wasn't made, or why a changed message didn't bring its tiles.
 pub type Notice = refused(Refusal) | saved_sheet
 
 pub var notice: Notice? = none
 
+pub live sheet_name = @work.sheet_name
 pub live line = @work.board.line
 pub live allowance = @work.board.allowance
 pub live vocabulary = @work.board.vocabulary
@@ -30,13 +26,12 @@ pub live tiles_used = @work.board.tiles_used()
 pub live selected = @work.focus
 pub live can_undo = @history.can_undo()
 pub live can_redo = @history.can_redo()
-pub live is_changing = @aside is not none
 
 // Board proves that it stays within its own allowance. This says that it's the open message's.
 tested claim @allowance == (game.puzzle?.allowance else max_tiles)
 
 // Each move saves the whole sheet, so it would erase anything that's saved and isn't on show.
-tested claim (@aside?.work else @work).board == game.draft()
+tested claim change.is_open or @work.board == game.draft()
 
 // A change's tiles go by the words that Robin knows now, too.
 tested claim @vocabulary == game.draft().vocabulary
@@ -45,81 +40,51 @@ tested claim @vocabulary == game.draft().vocabulary
 // and the one before it, unless it's the first.
 pub live pair_start: Int? = if @line.size >= 2 { max(@selected - 1, 0) } else { none }
 
-fn resumed() -> Work {
-  board = game.draft()
+fn resumed(board: Board) -> Work {
   Work { sheet_name: game.sheet_name, board, focus: max(board.line.size - 1, 0) }
 }
 
-// Opens a scene, or with none, the player's own words.
-pub fn open(scene_index: Int?) {
-  if scene_index == game.scene_index { return }
+// A sheet with its selection and its history, which can be put aside and brought back.
+pub type Snapshot { work: Work, history: undo.History<Work> }
 
-  game.choose(scene_index)
-  change_sheet()
+// The open message's sheet, with nothing to undo.
+pub fn Snapshot.afresh(board: Board) -> Snapshot {
+  Snapshot { work: resumed(board), history: undo.History<Work>.new() }
 }
 
-pub fn start_change() { @aside = Aside { work: @work, history: @history } }
+pub fn Snapshot.board(self) -> read Board { @work.board }
+pub fn Snapshot.set_board(edit self, board: Board) { @work.board = board }
 
-// Goes back to the open message's own sheet.
-pub fn end_change() {
-  kept = @aside.take() else return
+pub fn snapshot() -> Snapshot { Snapshot { work: @work, history: @history } }
+
+pub fn put_back(kept: Snapshot) {
   @work = kept.work
   @history = kept.history
   @notice = none
 }
 
-// Another tab has saved something, or the taught words have changed. If that changed this sheet,
-// the history is dropped too, since Undo would erase the other tab's work.
+// Shows what's saved. Another sheet starts with nothing to undo, and so does one that another tab
+// has moved, since Undo would erase that tab's work. Teaching and forgetting keep the history.
 pub fn catch_up() {
-  if game.sheet_name != @work.sheet_name {
-    change_sheet()
-    return
-  }
-
-  saved = resumed()
-  board = saved.board
-  has_moved_tiles = @aside is some(aside) and aside.work.board.line != @line
-  if edit @aside is some(aside) {
-    if board.line == aside.work.board.line {
-      aside.work.board = board
-    } else {
-      aside.work = saved
-      aside.history.clear()
-    }
-  }
-
-  if has_moved_tiles {
-    if board.vocabulary != @vocabulary { reread_moved_tiles(board.vocabulary) }
-  } else if board.line != @line {
-    resume()
-  } else if board != @work.board {
-    @work.board = board
+  saved = game.draft()
+  if game.sheet_name != @sheet_name or saved.line != @line {
+    put_back(Snapshot.afresh(saved))
+  } else if saved != @work.board {
+    @work.board = saved
     @notice = none
   }
 }
 
-// Another tab can't see a change's tiles, so it may teach a word that they've no room for. They
-// then become a step that Undo brings back once the word is forgotten.
-fn reread_moved_tiles(vocabulary: Vocabulary) {
+// Goes by other words, with tiles that aren't saved. Another tab can't see those, so it may teach a
+// word that they've no room for. They then become a step that Undo brings back once it's forgotten.
+pub fn reread(vocabulary: Vocabulary) {
   @notice = none
   @work.board = Board.of(@line, @allowance, vocabulary) catch _ {
     @history.record(@work)
-    @work = resumed()
+    @work = resumed(game.draft())
     @notice = :refused(:outgrown)
     return
   }
-}
-
-// A change is for one message, so it's dropped when a scene or another tab puts that away.
-fn change_sheet() {
-  @aside = none
-  resume()
-}
-
-fn resume() {
-  @work = resumed()
-  @history.clear()
-  @notice = none
 }
 
 pub fn announce_saved_sheet() { @notice = :saved_sheet }
@@ -179,5 +144,5 @@ fn restore(step: Work) -> Bool {
 
 fn finish_move() {
   @notice = none
-  if not @is_changing { game.keep(@work.board) }
+  if not change.is_open { game.keep(@work.board) }
 }

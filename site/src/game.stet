@@ -1,6 +1,7 @@
 // Which message the player is working on, and what they've won.
 import storage
 import ./bench
+import ./change
 import ./rules/album { Album }
 import ./rules/board { Board, max_tiles }
 import ./rules/pieces { Piece }
@@ -9,7 +10,7 @@ import ./rules/puzzle { Puzzle, puzzle_for }
 import ./rules/sheet_names
 import ./rules/story { scenes }
 
-live saved = storage.slot("proposal-in-pieces", Progress(), on.outside_change: bench.catch_up())
+live saved = storage.slot("proposal-in-pieces", Progress(), on.outside_change: catch_up())
 
 // The open scene, or none for the player's own words. It doesn't follow what's saved, so that two
 // tabs can be on different scenes.
@@ -33,54 +34,57 @@ pub live sheet_name = if @scene is none {
   sheet_names.story(@message.join(" "))
 }
 
-pub fn cancel_change() {
-  bench.end_change()
-  Window.focus("change-message")
+// Another message has been opened, the taught words have changed, or another tab has saved.
+fn catch_up() {
+  if change.is_open { change.catch_up() } else { bench.catch_up() }
+}
+
+// Opens a scene, or with none, the player's own words.
+pub fn open(index: Int?) {
+  if index == @scene_index { return }
+
+  @scene_index = index
+  @saved.change(it => it.scene = index)
+  catch_up()
 }
 
 // Opens a message of the player's own, and teaches Robin any of its words that she doesn't know.
-// If one is open already, this is a change to it.
-pub fn choose_own(words: [Text]) {
-  (from, tiles) = (@own_puzzle, bench.line)
-  opening = @saved.change(it => open_own(edit it, from, tiles, words))
-  bench.end_change()
-  bench.catch_up()
-  if opening is some(:saved_sheet) { bench.announce_saved_sheet() }
+pub fn open_own(words: [Text]) {
+  _ = @saved.change(it => it.teach_message(words))
+  catch_up()
 }
 
-// This fails as `choose_own` would, but changes nothing.
+// This fails as `open_own` would, but changes nothing.
 pub fn rehearse_own(words: [Text]) {
   var trial = copy @saved.value
-  _ = open_own(edit trial, @own_puzzle, bench.line, words)
-}
-
-fn open_own(edit progress: Progress, from: Puzzle?, tiles: [Piece], words: [Text]) -> Opening? {
-  if from is some(puzzle) { return progress.change_message(puzzle, tiles, words) }
-
-  progress.teach_message(words)
-  none
+  trial.teach_message(words)
 }
 
 // Lets the player say anything.
 pub fn close_own() {
   @saved.change(it => it.own_message = "")
-  bench.catch_up()
+  catch_up()
 }
 
-pub fn choose(index: Int?) {
-  @scene_index = index
-  @saved.change(it => it.scene = index)
+// These two do the saving for change.stet, which sees to the bench.
+pub fn change_own(from: Puzzle, tiles: [Piece], words: [Text]) -> Opening {
+  @saved.change(it => it.change_message(from, tiles, words))
+}
+
+pub fn rehearse_change(from: Puzzle, tiles: [Piece], words: [Text]) {
+  var trial = copy @saved.value
+  _ = trial.change_message(from, tiles, words)
 }
 
 pub fn teach(word: Str) {
-  moved: List<Piece> = if bench.is_changing { bench.line } else { [] }
+  moved = change.moved_tiles
   @saved.change(it => it.teach([word], moved: moved))
-  bench.catch_up()
+  catch_up()
 }
 
 pub fn forget(word: Str) {
   @saved.change(it => it.forget(word))
-  bench.catch_up()
+  catch_up()
 }
 
 pub fn album() -> Album { Album.of(@saved.value) }

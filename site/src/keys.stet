@@ -3,7 +3,7 @@ import browser
 import page
 import widgets/shortcuts { Command }
 import ./bench
-import ./game
+import ./change
 import ./hand
 import ./rules/pieces { Position }
 import ./rules/tiles
@@ -39,7 +39,7 @@ var listener = shortcuts.Listener()
 
 pub fn press(event: KeyEvent) {
   // During a drag, Escape only gives that up.
-  if event.key == "Escape" and bench.is_changing and hand.held is none { game.cancel_change() }
+  if event.key == "Escape" and change.is_open and hand.held is none { change.cancel() }
   if event.in_text_field { return }
 
   if event.key == "Escape" {

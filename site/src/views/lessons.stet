@@ -1,6 +1,6 @@
 // The list of words that the player has taught Robin.
 import icons { Icon }
-import ../bench
+import ../change
 import ../game
 import ../rules/progress { Obstacle }
 import ../rules/puzzle { word_of }
@@ -84,7 +84,7 @@ pub fn explain_word(problem: Unteachable) -> Text {
 pub fn explain_obstacle(obstacle: Obstacle) -> Text {
   match obstacle {
     // A move that's made with the form open wouldn't mend the saved sheet.
-    :sheet(message) if bench.is_changing and message == game.message.join(" ") => "Your sheet for “{message}” would then have too many readings. Cancel and change that sheet, or forget another word, first."
+    :sheet(message) if change.is_open and message == game.message.join(" ") => "Your sheet for “{message}” would then have too many readings. Cancel and change that sheet, or forget another word, first."
     :sheet(message) => {
       which = if message.is_empty() { "with no message" } else { "for “{message}”" }
       "Your sheet {which} would then have too many readings. Change that sheet, or forget another word, first."

@@ -1,5 +1,4 @@
 // The title, and the ways to get about.
-import ../bench
 import ../game
 import ../rules/story { scenes }
 import ./help { Help }
@@ -19,7 +18,7 @@ pub view Masthead() {
           aria-label="Message {index + 1}"
           aria-description="{scenes[index].message}, {prize.label}"
           aria-current={if index == game.scene_index { "step" }}
-          on.click={bench.open(index)}
+          on.click={game.open(index)}
         >
           <svg viewBox="0 0 32 30" aria-hidden="true">
             <path d="M16 28C-6 14 1 1 9 2c3 0 6 2 7 4c1 -2 4 -4 7 -4c8 -1 15 12 -7 26Z"/>
@@ -32,7 +31,7 @@ pub view Masthead() {
       <button
         class="ghost small"
         aria-pressed={game.scene_index is none}
-        on.click={bench.open(none)}
+        on.click={game.open(none)}
       >
         "Own words"
       </button>

@@ -1,6 +1,7 @@
 // The card that says what to spell, and how it's going.
 import icons { Icon }
 import ../bench
+import ../change
 import ../game
 import ../rules/board { max_tiles }
 import ../rules/prize { prize_for }
@@ -23,7 +24,7 @@ pub view SceneCard(scene: Scene, index: Int) {
     <p class="setting">{scene.setting}</p>
     <Challenge puzzle={@puzzle} prize={@prize}>
       if @prize is not :unsolved and index + 1 < scenes.size {
-        <button class="primary" on.click={bench.open(index + 1)}>
+        <button class="primary" on.click={game.open(index + 1)}>
           "Next message" <Icon name={icons.arrow_right}/>
         </button>
       } else if @prize is not :unsolved {
@@ -43,23 +44,23 @@ pub view OwnWordsCard() {
       <TaughtWords/>
     </header>
     if game.own_puzzle is some(puzzle) {
-      if not bench.is_changing {
+      if not change.is_open {
         <p class="setting">"It can be done, with not a tile to spare."</p>
       }
       <Challenge
         key={puzzle.text()}
         puzzle={puzzle}
         prize={prize_for(puzzle, bench.line)}
-        has_form={bench.is_changing}
+        has_form={change.is_open}
       >
-        if bench.is_changing {
+        if change.is_open {
           // A key that's meant for the message mustn't change the sheet, even from a button.
           <div class="change" on.keydown={if event.key != "Escape" { event.stop_propagation() }}>
             <MessageForm start={puzzle.text()}/>
           </div>
         } else {
           <div class="choices">
-            <button class="small" id="change-message" on.click={bench.start_change()}>
+            <button class="small" id="change-message" on.click={change.start(puzzle)}>
               "Change message"
             </button>
             <button class="small" on.click={game.close_own()}>"New message"</button>
@@ -88,7 +89,8 @@ view MessageForm(start: Str = "") {
 
   fn make_puzzle() {
     // If this is refused, `problem` says why.
-    game.choose_own(words_of(@typed)) catch _ { return }
+    words = words_of(@typed)
+    (if change.is_open { change.make(words) } else { game.open_own(words) }) catch _ { return }
   }
 
   <form on.submit={submit()}>
@@ -97,13 +99,13 @@ view MessageForm(start: Str = "") {
       placeholder="be my one and only"
       maxlength="120"
       autocomplete="off"
-      autofocus={bench.is_changing}
+      autofocus={change.is_open}
       value={edit @typed}
       on.input={@asked = none}
     />
     <button class="primary">"Make a puzzle"</button>
-    if bench.is_changing {
-      <button type="button" on.click={game.cancel_change()}>"Cancel"</button>
+    if change.is_open {
+      <button type="button" on.click={change.cancel()}>"Cancel"</button>
     }
   </form>
   <p class="problem" role="alert">
@@ -122,7 +124,11 @@ fn listed(words: [Text]) -> Text { words.map(word => "“{word}”").join(" or "
 
 // Why the message would be refused, even with its words taught.
 fn problem_with(message: [Text]) -> Text? {
-  game.rehearse_own(message) catch reason {
+  (if change.is_open {
+    change.rehearse(message)
+  } else {
+    game.rehearse_own(message)
+  }) catch reason {
     return match reason {
       Unspellable(it) => explain(it)
       Unteachable(it) => explain_word(it)
