@@ -8,26 +8,25 @@ import ../rules/puzzle { Puzzle }
 import ../rules/vocabulary { letters_in }
 import ./panel { Panel }
 
-// The children are more buttons for the footer, or a form that takes all of it.
-pub view Challenge(puzzle: Puzzle, prize: Prize, has_form: Bool = false, children: view()) {
-  var is_hinted = false
+// The children go in a footer, below the message.
+pub view Challenge(puzzle: Puzzle, is_hinted: Bool, children: view()) {
+  <Message puzzle={puzzle} is_hinted={is_hinted}/>
+  <footer>children()</footer>
+}
+
+// How the arrangement is doing, with Hint and then Show me until it wins a golden heart.
+pub view Coaching(puzzle: Puzzle, prize: Prize, edit is_hinted: Bool) {
   var is_peeking = false
 
-  <Message puzzle={puzzle} is_hinted={@is_hinted}/>
-  <footer>
-    if not has_form {
-      <Verdict puzzle={puzzle} prize={prize} is_hinted={@is_hinted}/>
-    }
-    if not has_form and prize is not :golden {
-      <button
-        class="small"
-        on.click={if @is_hinted { @is_peeking = true } else { @is_hinted = true }}
-      >
-        if @is_hinted { "Show me" } else { "Hint" }
-      </button>
-    }
-    children()
-  </footer>
+  <Verdict puzzle={puzzle} prize={prize} is_hinted={@is_hinted}/>
+  if prize is not :golden {
+    <button
+      class="small"
+      on.click={if @is_hinted { @is_peeking = true } else { @is_hinted = true }}
+    >
+      if @is_hinted { "Show me" } else { "Hint" }
+    </button>
+  }
   if @is_peeking {
     <Panel title="One way to say it" on.close={@is_peeking = false}>
       <Strip line={puzzle.known}/>

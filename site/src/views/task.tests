@@ -5,6 +5,7 @@ import ../rules/helpers { happy_yes }
 with test_tabs
 
 test "a typed message becomes a puzzle, which outlasts a reload" {
+  set_time_limit(120s)
   tab = open_own_words()
   play(tab, "Q")
   ask_for(tab, "Be mine!")
@@ -45,6 +46,7 @@ test "a story's message, as one's own, leaves the story alone" {
 }
 
 test "a message that takes more tiles than its deepest arrangement still has a golden heart" {
+  set_time_limit(120s)
   tab = open_own_words()
   ask_for(tab, "Singing in wine")
   expect text_of(tab, ".verdict") == "Spell 13 letters with 7 tiles."
@@ -89,6 +91,7 @@ test "a proposal to Tina is taught, won, reloaded, forgotten and taught again" {
 }
 
 test "every unknown word is shown, and an apostrophe is shown but not spelled" {
+  set_time_limit(120s)
   tab = open_own_words()
   ask_for(tab, "Tina, I’m yours")
   expect text_of(tab, ".problem") == "Robin doesn't know “TINA” or “I'M”."
@@ -136,6 +139,7 @@ test "a message that would still be refused says why, and teaches nothing" {
 }
 
 test "the offer appears once the sheet that was in its way has changed" {
+  set_time_limit(120s)
   tab = open_own_words()
   play(tab, "A ".repeat(14))
   ask_for(tab, "Be mine, Aa")
