@@ -14,6 +14,7 @@ data Change { from: Puzzle, aside: Snapshot }
 var current: Change? = none
 
 pub live is_open = @current is not none
+pub live old_message: Text? = @current?.from.text()
 live old_tiles: List<Piece>? = @current?.aside.board().line
 
 // These are on no saved sheet, so teaching has to be told about them.

@@ -25,7 +25,7 @@ view Lessons() {
     game.teach(word_of(@typed)) catch reason {
       @problem = match reason {
         Unteachable(it) => explain_word(it)
-        Obstacle(it) => explain_obstacle(it)
+        Obstacle(it) => explain_obstacle(it, change.old_message)
       }
 
       return
@@ -37,7 +37,7 @@ view Lessons() {
 
   fn forget(word: Str) {
     @problem = ""
-    game.forget(word) catch obstacle { @problem = explain_obstacle(obstacle) }
+    game.forget(word) catch obstacle { @problem = explain_obstacle(obstacle, change.old_message) }
   }
 
   <form on.submit={teach()}>
@@ -81,17 +81,21 @@ pub fn explain_word(problem: Unteachable) -> Text {
   }
 }
 
-pub fn explain_obstacle(obstacle: Obstacle) -> Text {
+// `changing` is the old message, if a change is open. Its sheet can't be mended until that's over.
+pub fn explain_obstacle(obstacle: Obstacle, changing: Text?) -> Text {
   match obstacle {
-    // A move that's made with the form open wouldn't mend the saved sheet.
-    :sheet(message) if change.is_open and message == game.message.join(" ") => "Your sheet for “{message}” would then have too many readings. Cancel and change that sheet, or forget another word, first."
     :sheet(message) => {
       which = if message.is_empty() { "with no message" } else { "for “{message}”" }
-      "Your sheet {which} would then have too many readings. Change that sheet, or forget another word, first."
+      remedy = if changing == message { "Cancel and change" } else { "Change" }
+      too_many_readings("Your sheet {which}", "{remedy} that sheet")
     }
-    :moved_tiles => "The tiles that you've moved would then have too many readings. Change them, or forget another word, first."
+    :moved_tiles => too_many_readings("The tiles that you've moved", "Change them")
     :tangles_message(message) =>
       "Your open message, “{message}”, would then be too tangled for Robin to read."
     :in_message(word) => "“{word}” is in your open message. Choose New message first."
   }
+}
+
+fn too_many_readings(tiles: Str, remedy: Str) -> Text {
+  "{tiles} would then have too many readings. {remedy}, or forget another word, first."
 }

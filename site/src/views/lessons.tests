@@ -50,6 +50,21 @@ test "a fifty-first word is refused until another is forgotten" {
   expect forget(tab, "JO") == "" and teach(tab, "Al") == ""
 }
 
+test "a notice names the tiles that are in a word's way, and says how to mend them" {
+  expect explain_obstacle(:sheet(""), "BE MINE")
+    == "Your sheet with no message would then have too many readings. "
+      + "Change that sheet, or forget another word, first."
+  expect explain_obstacle(:sheet("BE MINE"), none)
+    == "Your sheet for “BE MINE” would then have too many readings. "
+      + "Change that sheet, or forget another word, first."
+  expect explain_obstacle(:sheet("BE MINE"), "BE MINE")
+    == "Your sheet for “BE MINE” would then have too many readings. "
+      + "Cancel and change that sheet, or forget another word, first."
+  expect explain_obstacle(:moved_tiles, "BE MINE")
+    == "The tiles that you've moved would then have too many readings. "
+      + "Change them, or forget another word, first."
+}
+
 const outgrown = "With the words that Robin has learned since, that could be read in too many ways."
 
 test "no word takes a sheet past 500 readings, and nor does Undo" {

@@ -80,7 +80,7 @@ fn problem_with(message: [Text], rehearse: Rehearsal) -> Text? {
     return match reason {
       Unspellable(it) => explain(it)
       Unteachable(it) => explain_word(it)
-      Obstacle(it) => explain_obstacle(it)
+      Obstacle(it) => explain_obstacle(it, change.old_message)
       Overfull(it) => explain_overfull(it)
     }
   }
