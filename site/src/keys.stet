@@ -38,12 +38,10 @@ pub const commands: List<Command<Action>> = [
 var listener = shortcuts.Listener()
 
 pub fn press(event: KeyEvent) {
-  // During a drag, Escape only gives that up.
-  if event.key == "Escape" and change.is_open and hand.held is none { change.cancel() }
-  if event.in_text_field { return }
-
   if event.key == "Escape" {
-    hand.give_up()
+    escape(event)
+  } else if event.in_text_field {
+    return
   } else if @listener.press(event, commands) is some(action) {
     run(action)
   } else if not (event.ctrl or event.meta or event.alt or event.repeat)
@@ -64,6 +62,34 @@ fn run(action: Action) {
     :undo => bench.step_back()
     :redo => bench.step_forward()
   }
+}
+
+// Escape backs out of the first of these that's there, and leaves the rest alone:
+//
+// 1. The innermost dialog, whose keys never get this far. The browser closes it, unless it's a firm
+//    panel, which goes by `take_escape`.
+// 2. A drag. If the focus is in a text field meanwhile, Escape is left to that.
+// 3. A change of message, wherever the focus is.
+fn escape(event: KeyEvent) {
+  is_dragging = hand.held is not none
+  if not event.in_text_field { hand.give_up() }
+  if change.is_open and not is_dragging { change.cancel() }
+}
+
+// A firm panel hears every key before the page does. Returns true if this one should close it, and
+// then nothing else hears the key.
+pub fn take_escape(event: KeyboardEvent) -> Bool {
+  if event.key != "Escape" or page.exists("dialog dialog") { return false }
+
+  event.prevent_default()
+  event.stop_propagation()
+  true
+}
+
+// A key that's meant for the changed message mustn't move a tile, even from one of the form's
+// buttons. Only Escape goes on to the page.
+pub fn press_in_form(event: KeyEvent) {
+  if event.key != "Escape" { event.stop_propagation() }
 }
 
 // Whether Tab has been used since the last click, tap or letter. If it hasn't, a button has the

@@ -1,6 +1,7 @@
 // The forms for typing a message of one's own, and for changing the open one.
 import ../change
 import ../game
+import ../keys
 import ../rules/board { max_tiles }
 import ../rules/progress { Obstacle, Overfull }
 import ../rules/puzzle { Puzzle, Unspellable, words_of }
@@ -16,8 +17,7 @@ pub view NewMessageForm() {
 }
 
 pub view ChangeForm(from: Puzzle) {
-  // A key that's meant for the message mustn't change the sheet, even from a button.
-  <div class="change" on.keydown={if event.key != "Escape" { event.stop_propagation() }}>
+  <div class="change" on.keydown={keys.press_in_form(event)}>
     <MessageForm
       start={from.text()}
       takes_focus

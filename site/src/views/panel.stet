@@ -1,8 +1,8 @@
 // A dialog on writing paper, with a title and a way out.
 import browser
 import icons { Icon }
-import page
 import widgets/dialog
+import ../keys
 
 pub view Panel(title: Str, children: view(), on.close) {
   <dialog.Dialog class="panel" aria-label={title} on.close={on.close()}>
@@ -15,13 +15,7 @@ pub view Panel(title: Str, children: view(), on.close) {
 pub view FirmPanel(title: Str, children: view(), on.close) {
   // `closedby` turns Escape off along with that button, and the focus may be outside the dialog.
   fn hear_escape() {
-    window.on_keydown(event => {
-      if event.key != "Escape" or page.exists("dialog dialog") { return }
-
-      event.prevent_default()
-      event.stop_propagation()
-      on.close()
-    }, capture: true)
+    window.on_keydown(event => if keys.take_escape(event) { on.close() }, capture: true)
   }
 
   <dialog.AlertDialog
