@@ -3,6 +3,16 @@ import ./playing { accept_offer, ask_for, laid, open_own_words, open_phone, play
 
 with test_tabs
 
+test "the example in README.md works as it's shown" {
+  tab = open_own_words()
+  ask_for(tab, "Be mine")
+  expect text_of(tab, ".verdict") == "Spell 6 letters with 3 tiles."
+  play(tab, "bee M E in")
+  expect text_of(tab, ".reading, .others b") == "“BE MINE” | BEE MINE"
+  expect text_of(tab, ".answer") == "I rather think I already am."
+  expect text_of(tab, ".verdict") == "Said with 3 tiles. That's a golden heart!"
+}
+
 test "the widest piece and a long reading fit a small phone" {
   tab = open_own_words()
   tab.resize(340, 700)
