@@ -57,6 +57,7 @@ pub fn Riddle.code(self) -> Text {
 pub fn decode(code: Str) -> Riddle? {
   // Whatever the link says, its readings are few enough to be shown.
   claim if result is some(riddle) { may_lay(riddle.line, 16, riddle.vocabulary) }
+  claim if link.read(code) is none { result is none }
 
   contents = try link.read(code)
   board = try load_board(contents.arrangement, max_tiles, try learn(contents.taught))
